@@ -8,7 +8,7 @@ pub type Money = Amount where it >= 0, "can't be negative"
 // The most that an Amount can hold, which is about 92 quadrillion.
 pub const max_money: Money = Amount.units(Int.max_value())
 
-type Rate = Decimal(4)
+pub type Rate = Decimal(4)
 
 // 7.5 means 7.5%.
 pub type Percent = Rate where 0 <= it <= 100, "must be from 0 to 100"
