@@ -40,6 +40,7 @@ pub fn split(schedule: Schedule, from: Money, to: Money) -> List<Slice> {
     slices_holding(result, cent) == if from.units <= cent < to.units { 1 } else { 0 }
   }
 
+  claim every slice in result { from <= slice.from and slice.to <= to }
   claim every slice in result { is_taxed_by(slice, schedule) }
   claim 0 <= result.sum(slice => slice.tax.units) <= to.units - from.units
 

@@ -1,0 +1,125 @@
+// Stacks the kinds of income on top of each other, so that each starts in the bracket where the one
+// below it ended.
+
+import ./brackets { Schedule, Slice }
+import ./money { Money }
+
+// From the bottom of the stack to the top. The last three are investment income.
+pub type Kind = wages | other | interest | dividends | gains
+
+pub data Income {
+  wages: Money = 0,
+  other: Money = 0,  // Anything else that isn't from investments, such as a pension.
+  interest: Money = 0,
+  dividends: Money = 0,
+  gains: Money = 0,
+}
+
+// A kind of investment income that has no schedule of its own uses the ordinary one.
+pub data Schedules {
+  ordinary: Schedule,
+  interest: Schedule? = none,
+  dividends: Schedule? = none,
+  gains: Schedule? = none,
+}
+
+// One kind's place in the taxable income. It's smaller than `income` by what was deducted from it.
+pub data Layer { kind: Kind, income: Money, from: Money, to: Money, slices: List<Slice> }
+
+pub fn Income.of_kind(self, kind: Kind) -> Money {
+  match kind {
+    :wages => @wages
+    :other => @other
+    :interest => @interest
+    :dividends => @dividends
+    :gains => @gains
+  }
+}
+
+pub spec fn Income.cents(self) -> Int {
+  @wages.units + @other.units + @interest.units + @dividends.units + @gains.units
+}
+
+pub fn Income.total(self) -> Money {
+  claim fails == (@cents() > money.max_money.units)
+  claim if succeeds { result.units == @cents() }
+
+  var total: Money = 0
+  for kind in Kind.all { total = money.add(total, @of_kind(kind)) }
+  total
+}
+
+pub fn Schedules.for_kind(self, kind: Kind) -> read Schedule {
+  match kind {
+    :wages | :other => @ordinary
+    :interest => @interest else @ordinary
+    :dividends => @dividends else @ordinary
+    :gains => @gains else @ordinary
+  }
+}
+
+// The cents of income that are stacked under a kind. This gives the order again, apart from Kind's.
+spec fn cents_under(income: Income, kind: Kind) -> Int {
+  earned = income.wages.units + income.other.units
+  match kind {
+    :wages => 0
+    :other => income.wages.units
+    :interest => earned
+    :dividends => earned + income.interest.units
+    :gains => earned + income.interest.units + income.dividends.units
+  }
+}
+
+// The layer is where its kind belongs once `relief` has come off the bottom of the stack, and its
+// slices cover it exactly, at the rates for that kind.
+pub spec fn is_placed(layer: Layer, income: Income, schedules: Schedules, relief: Int) -> Bool {
+  under = cents_under(income, layer.kind)
+  layer.income == income.of_kind(layer.kind)
+    and layer.from.units == max(under - relief, 0)
+    and layer.to.units == max(under + layer.income.units - relief, 0)
+    and every slice in layer.slices {
+      layer.from <= slice.from
+        and slice.to <= layer.to
+        and brackets.is_taxed_by(slice, schedules.for_kind(layer.kind))
+    }
+}
+
+pub spec fn slices_holding(layers: [Layer], cent: Int) -> Int {
+  layers.sum(layer => brackets.slices_holding(layer.slices, cent))
+}
+
+pub spec fn cents_of_tax(layers: [Layer]) -> Int {
+  layers.sum(layer => layer.slices.sum(slice => slice.tax.units))
+}
+
+// Returns a layer for every kind, from the bottom up. `relief` is all that's deducted from income.
+pub fn stack(income: Income, schedules: Schedules, relief: Money) -> List<Layer> {
+  proved require income.cents() <= money.max_money.units
+
+  spec taxable = max(income.cents() - relief.units, 0)
+  claim result.map(layer => layer.kind) == Kind.all
+  claim every layer in result { is_placed(layer, income, schedules, relief.units) }
+  claim every cent: Int {
+    slices_holding(result, cent) == if 0 <= cent < taxable { 1 } else { 0 }
+  }
+
+  claim 0 <= cents_of_tax(result) <= taxable
+
+  var layers = List<Layer>(), under: Money = 0
+  for kind in Kind.all {
+    amount = income.of_kind(kind)
+    from = money.excess(under, relief)
+    to = money.excess(under + amount, relief)
+    slices = brackets.split(schedules.for_kind(kind), from, to)
+    layers.push(Layer { kind, income: amount, from, to, slices })
+    under += amount
+  }
+
+  layers
+}
+
+pub fn tax_on(layers: [Layer]) -> Money {
+  claim result.units == cents_of_tax(layers)
+
+  layers.sum(layer => layer.slices.sum(slice => slice.tax))
+}
