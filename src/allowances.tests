@@ -1,0 +1,31 @@
+const personal = Allowance {
+  amount: 12_570,
+  withdrawal: Withdrawal { above: 100_000, percent: 50 },
+}
+
+test "an allowance is whole up to its threshold, and then shrinks to nothing" {
+  expect personal.left_at(0) == 12_570
+  expect personal.left_at(100_000) == 12_570
+  expect personal.left_at(100_000.02) == 12_569.99
+  expect personal.left_at(110_000) == 7_570
+  expect personal.left_at(125_140) == 0
+  expect personal.left_at(money.max_money) == 0
+}
+
+test "an allowance with no withdrawal is kept at any income" {
+  expect Allowance { amount: 500 }.left_at(money.max_money) == 500
+}
+
+test "each allowance gets a line, in the table's order" {
+  var allowances = Map<Text, Allowance>()
+  allowances["personal"] = personal
+  allowances["age"] = Allowance {
+    amount: 900,
+    withdrawal: Withdrawal { above: 100_000, percent: 1 },
+  }
+
+  expect allow(allowances, 110_000) == [
+    AllowanceLine { name: "personal", amount: 12_570, allowed: 7_570 },
+    AllowanceLine { name: "age", amount: 900, allowed: 800 },
+  ]
+}
