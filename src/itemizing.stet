@@ -1,0 +1,55 @@
+// Works out how much of each expense may be deducted, for a filer who itemizes.
+
+import ./money { Money, Percent }
+
+// The rule for one kind of expense. Only what's above a percentage of the income counts, and then
+// only up to the cap.
+pub data Deduction { floor_percent: Percent = 0, cap: Money? = none }
+
+pub data ExpenseLine { name: Text, spent: Money, allowed: Money }
+
+// This is refused, since skipping a misspelled name would silently raise the tax.
+pub data UnknownExpense { name: Text }
+
+UnknownExpense is Shown {
+  fn text(self) -> Text {
+    "the tables have no itemized deduction for the expense \"{@name}\""
+  }
+}
+
+pub spec fn cents_allowed(deduction: Deduction, spent: Int, income: Int) -> Int {
+  over_floor = max(spent - money.exact_share(income, deduction.floor_percent), 0)
+  if deduction.cap is some(cap) and over_floor > cap.units { cap.units } else { over_floor }
+}
+
+pub fn Deduction.allowed(self, spent: Money, income: Money) -> Money {
+  claim result.units == cents_allowed(self, spent.units, income.units)
+  claim result <= spent
+
+  over_floor = money.excess(spent, money.share(income, @floor_percent))
+  if @cap is some(cap) { min(over_floor, cap) } else { over_floor }
+}
+
+// Returns a line for each expense, in the filer's order.
+pub fn itemize(
+  expenses: Map<Text, Money>,
+  deductions: Map<Text, Deduction>,
+  income: Money,
+) -> List<ExpenseLine> {
+  claim fails == any name, _ in expenses { not deductions.has(name) }
+  claim if succeeds {
+    result.size == expenses.size and every line in result {
+      expenses.get(line.name) == line.spent
+        and deductions.get(line.name) is some(deduction)
+        and line.allowed.units == cents_allowed(deduction, line.spent.units, income.units)
+    }
+  }
+
+  var lines = List<ExpenseLine>()
+  for name, spent in expenses {
+    deduction = deductions.get(name) else fail UnknownExpense { name }
+    lines.push(ExpenseLine { name, spent, allowed: deduction.allowed(spent, income) })
+  }
+
+  lines
+}
