@@ -1,0 +1,76 @@
+// Turns the tax, the credits and what's been paid into the amount that's owed or refunded.
+
+import ./credits { CreditLine }
+import ./money { Money }
+
+pub data Settlement {
+  tax_after_credits: Money,
+  credits_paid_out: Money,  // The unused part of the refundable credits.
+  paid: Money,
+  owed: Money,
+  refund: Money,
+  carry_forward: Map<Text, Money>,  // This is next year's `carried_in`.
+}
+
+pub spec fn cents_paid_out(lines: [CreditLine]) -> Int {
+  lines.sum(line => if line.kind == :refundable { line.unused.units } else { 0 })
+}
+
+// What the filer still has to pay, which is negative for a refund.
+pub spec fn balance(lines: [CreditLine], tax: Int, paid: Int) -> Int {
+  tax - credits.cents_used(lines) - cents_paid_out(lines) - paid
+}
+
+// The map has the unused part of each nonrefundable credit, and nothing else.
+pub spec fn is_carried(carried: Map<Text, Money>, lines: [CreditLine]) -> Bool {
+  (every line in lines {
+    if line.kind == :nonrefundable and line.unused > 0 { carried.get(line.name) == line.unused }
+  })
+    and every name, amount in carried {
+      any line in lines {
+        line.name == name and line.kind == :nonrefundable and line.unused == amount
+      }
+    }
+}
+
+pub fn settle(lines: [CreditLine], tax: Money, paid: Money) -> Settlement {
+  proved require credits.cents_used(lines) <= tax.units
+  proved require every j in 0..lines.size {
+    every i in 0..j { lines[i].name != lines[j].name }
+  }
+
+  claim fails == (cents_paid_out(lines) + paid.units > money.max_money.units)
+  claim if succeeds {
+    result.tax_after_credits.units == tax.units - credits.cents_used(lines)
+      and result.credits_paid_out.units == cents_paid_out(lines)
+      and result.paid == paid
+      and result.owed.units == max(balance(lines, tax.units, paid.units), 0)
+      and result.refund.units == max(-balance(lines, tax.units, paid.units), 0)
+  }
+
+  claim if succeeds { is_carried(result.carry_forward, lines) }
+
+  var tax_after_credits = tax, credits_paid_out: Money = 0, carry_forward = Map<Text, Money>()
+  for at, line in lines {
+    invariant tax_after_credits.units == tax.units - credits.cents_used(lines[..at])
+    invariant credits_paid_out.units == cents_paid_out(lines[..at])
+    invariant is_carried(carry_forward, lines[..at])
+
+    tax_after_credits -= line.used
+    match line.kind {
+      :refundable => credits_paid_out = money.add(credits_paid_out, line.unused)
+      :nonrefundable => if line.unused > 0 { carry_forward[line.name] = line.unused }
+      :expiring => {}
+    }
+  }
+
+  covered = money.add(paid, credits_paid_out)
+  Settlement {
+    tax_after_credits,
+    credits_paid_out,
+    paid,
+    owed: money.excess(tax_after_credits, covered),
+    refund: money.excess(covered, tax_after_credits),
+    carry_forward,
+  }
+}
