@@ -48,3 +48,13 @@ pub fn add(a: Money, b: Money) -> Money {
   if a > max_money - b { fail TooLarge {} }
   a + b
 }
+
+pub fn sum(amounts: [Money]) -> Money {
+  spec exact = amounts.sum(amount => amount.units)
+  claim fails == (exact > max_money.units)
+  claim if succeeds { result.units == exact }
+
+  var total: Money = 0
+  for amount in amounts { total = add(total, amount) }
+  total
+}

@@ -21,4 +21,6 @@ test "an excess stops at zero" {
 test "a sum that doesn't fit is refused" {
   expect add(max_money - 0.01, 0.01) == max_money
   expect add(max_money, 0.01) fails TooLarge {}
+  expect sum([max_money - 0.03, 0.01, 0.02]) == max_money
+  expect sum([max_money - 0.03, 0.02, 0.02]) fails TooLarge {}
 }

@@ -1,0 +1,51 @@
+// Works out the tax under a deduction method, and chooses between the two methods.
+
+import ./money { Money }
+import ./stacking { Income, Layer, Schedules }
+
+pub type Method = standard | itemized
+
+// The tax before credits, if this deduction is taken.
+pub data Assessment { deduction: Money, taxable: Money, layers: List<Layer>, tax: Money }
+
+// Every taxable cent is in exactly one slice, and the tax is the sum of the slices' taxes.
+pub spec fn is_assessed(
+  assessment: Assessment,
+  income: Income,
+  schedules: Schedules,
+  allowances: Int,
+) -> Bool {
+  relief = assessment.deduction.units + allowances
+  taxable = assessment.taxable.units
+  taxable == max(income.cents() - relief, 0)
+    and assessment.tax.units == stacking.cents_of_tax(assessment.layers)
+    and (every layer in assessment.layers { stacking.is_placed(layer, income, schedules, relief) })
+    and every cent: Int {
+      stacking.slices_holding(assessment.layers, cent) == if 0 <= cent < taxable { 1 } else { 0 }
+    }
+}
+
+pub fn assess(
+  income: Income,
+  schedules: Schedules,
+  deduction: Money,
+  allowances: Money,
+) -> Assessment {
+  claim fails == (max(income.cents(), deduction.units + allowances.units) > money.max_money.units)
+  claim if succeeds {
+    result.deduction == deduction and is_assessed(result, income, schedules, allowances.units)
+  }
+
+  claim if succeeds { result.tax <= result.taxable }
+
+  relief = money.add(deduction, allowances)
+  taxable = money.excess(income.total(), relief)
+  layers = stacking.stack(income, schedules, relief)
+  Assessment { deduction, taxable, tax: stacking.tax_on(layers), layers }
+}
+
+// This compares taxes and not deductions. A larger deduction slides investment income down, and the
+// tables may have a higher rate there. A tie goes to the method that needs no receipts.
+pub fn choose(standard_tax: Money, itemized_tax: Money, forced: Method?) -> Method {
+  forced else if itemized_tax < standard_tax { :itemized } else { :standard }
+}

@@ -1,0 +1,20 @@
+import ./brackets { Bracket }
+
+test "the deduction and the allowances both come off the income" {
+  schedules = Schedules { ordinary: [Bracket { from: 0, percent: 10 }] }
+  assessment = assess(Income { wages: 900, gains: 100 }, schedules, deduction: 200, allowances: 50)
+  expect (assessment.deduction, assessment.taxable, assessment.tax) == (200, 750, 75)
+
+  expect assess(Income { wages: 100 }, schedules, deduction: 200, allowances: 50).taxable == 0
+}
+
+test "the lower tax wins, and a tie goes to the standard deduction" {
+  expect choose(standard_tax: 10, itemized_tax: 9.99, forced: none) == :itemized
+  expect choose(standard_tax: 10, itemized_tax: 10, forced: none) == :standard
+  expect choose(standard_tax: 10, itemized_tax: 10.01, forced: none) == :standard
+}
+
+test "a forced method wins whatever it costs" {
+  expect choose(standard_tax: 10, itemized_tax: each(0, 10, 99), forced: :standard) == :standard
+  expect choose(standard_tax: 10, itemized_tax: each(0, 10, 99), forced: :itemized) == :itemized
+}
