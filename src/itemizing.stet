@@ -30,20 +30,27 @@ pub fn Deduction.allowed(self, spent: Money, income: Money) -> Money {
   if @cap is some(cap) { min(over_floor, cap) } else { over_floor }
 }
 
-// Returns a line for each expense, in the filer's order.
+// There's a line for each expense, in the filer's order, with what its rule allows.
+pub spec fn is_itemized(
+  lines: [ExpenseLine],
+  expenses: Map<Text, Money>,
+  deductions: Map<Text, Deduction>,
+  income: Int,
+) -> Bool {
+  lines.map(line => line.name) == expenses.keys() and every line in lines {
+    expenses.get(line.name) == line.spent
+      and deductions.get(line.name) is some(deduction)
+      and line.allowed.units == cents_allowed(deduction, line.spent.units, income)
+  }
+}
+
 pub fn itemize(
   expenses: Map<Text, Money>,
   deductions: Map<Text, Deduction>,
   income: Money,
 ) -> List<ExpenseLine> {
   claim fails == any name, _ in expenses { not deductions.has(name) }
-  claim if succeeds {
-    result.size == expenses.size and every line in result {
-      expenses.get(line.name) == line.spent
-        and deductions.get(line.name) is some(deduction)
-        and line.allowed.units == cents_allowed(deduction, line.spent.units, income.units)
-    }
-  }
+  claim if succeeds { is_itemized(result, expenses, deductions, income.units) }
 
   var lines = List<ExpenseLine>()
   for name, spent in expenses {

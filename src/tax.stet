@@ -1,0 +1,144 @@
+// Works out a year's income tax, and shows where it comes from. Start with `prepare`.
+
+import ./allowances { Allowance, AllowanceLine }
+import ./credits { CreditLine, Credits }
+import ./itemizing { Deduction, ExpenseLine }
+import ./methods { Assessment, Method }
+import ./money { Money }
+import ./settling { Settlement }
+import ./stacking { Income, Schedules }
+
+// The year's rules, with the allowances and credits that this filer qualifies for.
+pub data Tables {
+  brackets: Schedules,
+  standard_deduction: Money = 0,
+  itemized_deductions: Map<Text, Deduction> = Map(),
+  allowances: Map<Text, Allowance> = Map(),
+  credits: Credits = [],
+}
+
+// The year's facts.
+pub data Filing {
+  income: Income,
+  expenses: Map<Text, Money> = Map(),    // By their names in `itemized_deductions`.
+  carried_in: Map<Text, Money> = Map(),  // Last year's `carry_forward`.
+  paid: Money = 0,                       // Tax that was withheld, or paid in advance.
+}
+
+// Every step from the income to the settlement, with the tax under both methods.
+pub data Worksheet {
+  total_income: Money,
+  allowances: List<AllowanceLine>,
+  total_allowances: Money,
+  expenses: List<ExpenseLine>,
+  standard: Assessment,
+  itemized: Assessment,
+  method: Method,
+  is_forced: Bool,
+  tax: Money,  // Under `method`, before credits.
+  credits: List<CreditLine>,
+  settlement: Settlement,
+}
+
+pub fn Worksheet.assessment(self, method: Method) -> read Assessment {
+  match method {
+    :standard => @standard
+    :itemized => @itemized
+  }
+}
+
+// Uses the method that gives less tax, unless one is forced.
+pub fn prepare(tables: Tables, filing: Filing, force: Method? = none) -> Worksheet {
+  // The method is the one that's forced, or else no method gives less tax.
+  claim if succeeds {
+    result.tax == (if result.method == :standard { result.standard } else { result.itemized }).tax
+      and if force is some(forced) {
+        result.method == forced
+      } else {
+        result.tax <= result.standard.tax and result.tax <= result.itemized.tax
+      }
+  }
+
+  // Under each method, every taxable cent is in one bracket, at its kind's place in the stack.
+  claim if succeeds {
+    methods.is_assessed(
+      result.standard, filing.income, tables.brackets, result.total_allowances.units,
+    )
+      and methods.is_assessed(
+        result.itemized, filing.income, tables.brackets, result.total_allowances.units,
+      )
+  }
+
+  // What's deducted is what the tables allow at this income.
+  claim if succeeds {
+    result.standard.deduction == tables.standard_deduction
+      and result.itemized.deduction.units == result.expenses.sum(line => line.allowed.units)
+      and itemizing.is_itemized(
+        result.expenses,
+        filing.expenses,
+        tables.itemized_deductions,
+        filing.income.cents(),
+      )
+  }
+
+  claim if succeeds {
+    result.total_allowances.units == tables.allowances.values()
+      .sum(allowance => allowances.cents_left(allowance, filing.income.cents()))
+  }
+
+  // The credits are used in order, and the rest is settled or carried.
+  claim if succeeds {
+    credits.is_used_in_order(result.credits, tables.credits, filing.carried_in, result.tax.units)
+      and settling.is_carried(result.settlement.carry_forward, result.credits)
+      and result.settlement.owed.units - result.settlement.refund.units
+        == settling.balance(result.credits, result.tax.units, filing.paid.units)
+  }
+
+  // Whatever the other credits are, a refund is at most what was paid and this year's refundable
+  // ones.
+  claim if succeeds {
+    result.settlement.refund.units
+      <= filing.paid.units + tables.credits.sum(credit => if credit.kind == :refundable {
+        credit.amount.units
+      } else {
+        0
+      })
+  }
+
+  // Nobody owes more than they made, or both owes and gets a refund.
+  claim if succeeds {
+    result.settlement.owed.units <= filing.income.cents()
+      and (result.settlement.owed == 0 or result.settlement.refund == 0)
+  }
+
+  total_income = filing.income.total()
+  allowance_lines = allowances.allow(tables.allowances, total_income)
+  total_allowances = money.sum(allowance_lines.map(line => line.allowed))
+  expenses = itemizing.itemize(filing.expenses, tables.itemized_deductions, total_income)
+  total_expenses = money.sum(expenses.map(line => line.allowed))
+
+  standard =
+    methods.assess(filing.income, tables.brackets, tables.standard_deduction, total_allowances)
+  itemized = methods.assess(filing.income, tables.brackets, total_expenses, total_allowances)
+  method = methods.choose(standard.tax, itemized.tax, force)
+  tax = match method {
+    :standard => standard.tax
+    :itemized => itemized.tax
+  }
+
+  credit_lines = credits.use_in_order(tables.credits, filing.carried_in, tax)
+  settlement = settling.settle(credit_lines, tax, filing.paid)
+  Worksheet {
+    total_income,
+    allowances: allowance_lines,
+    total_allowances,
+    expenses,
+    standard,
+    itemized,
+    method,
+    is_forced: force is not none,
+    tax,
+    credits: credit_lines,
+    settlement,
+  }
+}
