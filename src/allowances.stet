@@ -36,6 +36,8 @@ pub proof fn shrinks_gradually(allowance: Allowance, lower: Money, higher: Money
 pub fn allow(allowances: Map<Text, Allowance>, income: Money) -> List<AllowanceLine> {
   claim result.map(line => line.allowed.units)
     == allowances.values().map(allowance => cents_left(allowance, income.units))
+  claim result.sum(line => line.allowed.units)
+    <= allowances.values().sum(allowance => allowance.amount.units)
 
   allowances.map((name, allowance) => {
     AllowanceLine { name, amount: allowance.amount, allowed: allowance.left_at(income) }

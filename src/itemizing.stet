@@ -51,6 +51,9 @@ pub fn itemize(
 ) -> List<ExpenseLine> {
   claim fails == any name, _ in expenses { not deductions.has(name) }
   claim if succeeds { is_itemized(result, expenses, deductions, income.units) }
+  claim if succeeds {
+    result.sum(line => line.allowed.units) <= expenses.values().sum(spent => spent.units)
+  }
 
   var lines = List<ExpenseLine>()
   for name, spent in expenses {

@@ -1,6 +1,6 @@
 // Turns the tax, the credits and what's been paid into the amount that's owed or refunded.
 
-import ./credits { CreditLine }
+import ./credits { Credit, CreditLine }
 import ./money { Money }
 
 pub data Settlement {
@@ -72,5 +72,27 @@ pub fn settle(lines: [CreditLine], tax: Money, paid: Money) -> Settlement {
     owed: money.excess(tax_after_credits, covered),
     refund: money.excess(covered, tax_after_credits),
     carry_forward,
+  }
+}
+
+// With the same credits, a lower tax never leaves a higher balance.
+pub proof fn less_tax_is_no_worse(
+  low: [CreditLine],
+  high: [CreditLine],
+  listed: [Credit],
+  carried_in: Map<Text, Money>,
+  low_tax: Int,
+  high_tax: Int,
+) {
+  require low_tax <= high_tax
+  require credits.is_used_in_order(low, listed, carried_in, low_tax)
+  require credits.is_used_in_order(high, listed, carried_in, high_tax)
+
+  claim low_tax - credits.cents_used(low) <= high_tax - credits.cents_used(high)
+  claim cents_paid_out(low) >= cents_paid_out(high)
+
+  if listed.size > 0 {
+    last = listed.size - 1
+    less_tax_is_no_worse(low[..last], high[..last], listed[..last], carried_in, low_tax, high_tax)
   }
 }

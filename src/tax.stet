@@ -47,8 +47,32 @@ pub fn Worksheet.assessment(self, method: Method) -> read Assessment {
   }
 }
 
+spec fn has_known_names(tables: Tables, filing: Filing) -> Bool {
+  credits.can_carry_in(tables.credits, filing.carried_in)
+    and every name, _ in filing.expenses { tables.itemized_deductions.has(name) }
+}
+
+spec fn cents_in_all(tables: Tables, filing: Filing) -> Int {
+  filing.income.cents()
+    + filing.paid.units
+    + tables.standard_deduction.units
+    + filing.expenses.values().sum(spent => spent.units)
+    + tables.allowances.values().sum(allowance => allowance.amount.units)
+    + tables.credits.sum(credit => credits.cents_available(credit, filing.carried_in))
+}
+
 // Uses the method that gives less tax, unless one is forced.
 pub fn prepare(tables: Tables, filing: Filing, force: Method? = none) -> Worksheet {
+  spec income = filing.income.cents()
+  spec allowed = tables.allowances.values().sum(each => allowances.cents_left(each, income))
+  spec refundable =
+    tables.credits.sum(credit => if credit.kind == :refundable { credit.amount.units } else { 0 })
+
+  // A filing is refused for a name that the tables don't allow, and otherwise only for its size.
+  claim if cents_in_all(tables, filing) <= money.max_money.units {
+    succeeds == has_known_names(tables, filing)
+  }
+
   // The method is the one that's forced, or else no method gives less tax.
   claim if succeeds {
     result.tax == (if result.method == :standard { result.standard } else { result.itemized }).tax
@@ -61,29 +85,18 @@ pub fn prepare(tables: Tables, filing: Filing, force: Method? = none) -> Workshe
 
   // Under each method, every taxable cent is in one bracket, at its kind's place in the stack.
   claim if succeeds {
-    methods.is_assessed(
-      result.standard, filing.income, tables.brackets, result.total_allowances.units,
-    )
-      and methods.is_assessed(
-        result.itemized, filing.income, tables.brackets, result.total_allowances.units,
-      )
+    methods.is_assessed(result.standard, filing.income, tables.brackets, allowed)
+      and methods.is_assessed(result.itemized, filing.income, tables.brackets, allowed)
   }
 
   // What's deducted is what the tables allow at this income.
   claim if succeeds {
-    result.standard.deduction == tables.standard_deduction
+    result.total_allowances.units == allowed
+      and result.standard.deduction == tables.standard_deduction
       and result.itemized.deduction.units == result.expenses.sum(line => line.allowed.units)
       and itemizing.is_itemized(
-        result.expenses,
-        filing.expenses,
-        tables.itemized_deductions,
-        filing.income.cents(),
+        result.expenses, filing.expenses, tables.itemized_deductions, income,
       )
-  }
-
-  claim if succeeds {
-    result.total_allowances.units == tables.allowances.values()
-      .sum(allowance => allowances.cents_left(allowance, filing.income.cents()))
   }
 
   // The credits are used in order, and the rest is settled or carried.
@@ -94,20 +107,14 @@ pub fn prepare(tables: Tables, filing: Filing, force: Method? = none) -> Workshe
         == settling.balance(result.credits, result.tax.units, filing.paid.units)
   }
 
-  // Whatever the other credits are, a refund is at most what was paid and this year's refundable
-  // ones.
+  // No credit that isn't refundable adds a cent to what can be refunded.
   claim if succeeds {
-    result.settlement.refund.units
-      <= filing.paid.units + tables.credits.sum(credit => if credit.kind == :refundable {
-        credit.amount.units
-      } else {
-        0
-      })
+    result.settlement.refund.units <= filing.paid.units + refundable
   }
 
   // Nobody owes more than they made, or both owes and gets a refund.
   claim if succeeds {
-    result.settlement.owed.units <= filing.income.cents()
+    result.settlement.owed.units <= income
       and (result.settlement.owed == 0 or result.settlement.refund == 0)
   }
 
@@ -127,6 +134,8 @@ pub fn prepare(tables: Tables, filing: Filing, force: Method? = none) -> Workshe
   }
 
   credit_lines = credits.use_in_order(tables.credits, filing.carried_in, tax)
+  prove settling.cents_paid_out(credit_lines)
+    <= tables.credits.sum(credit => credits.cents_available(credit, filing.carried_in))
   settlement = settling.settle(credit_lines, tax, filing.paid)
   Worksheet {
     total_income,
@@ -141,4 +150,19 @@ pub fn prepare(tables: Tables, filing: Filing, force: Method? = none) -> Workshe
     credits: credit_lines,
     settlement,
   }
+}
+
+// The choice is made before credits, and it's still the best one after them.
+pub proof fn forcing_never_pays(tables: Tables, filing: Filing, forced: Method) {
+  require prepare(tables, filing) succeeds, prepare(tables, filing, forced) succeeds
+
+  spec free = prepare(tables, filing)
+  spec bound = prepare(tables, filing, forced)
+  claim free.settlement.owed <= bound.settlement.owed
+  claim free.settlement.refund >= bound.settlement.refund
+
+  prove free.tax <= bound.tax
+  settling.less_tax_is_no_worse(
+    free.credits, bound.credits, tables.credits, filing.carried_in, free.tax.units, bound.tax.units,
+  )
 }
