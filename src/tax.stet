@@ -1,5 +1,6 @@
 // Works out a year's income tax, and shows where it comes from. Start with `prepare`.
 
+import json { Json }
 import ./allowances { Allowance, AllowanceLine }
 import ./credits { CreditLine, Credits }
 import ./itemizing { Deduction, ExpenseLine }
@@ -9,7 +10,7 @@ import ./settling { Settlement }
 import ./stacking { Income, Schedules }
 
 // The year's rules, with the allowances and credits that this filer qualifies for.
-pub data Tables {
+pub data Tables is Json {
   brackets: Schedules,
   standard_deduction: Money = 0,
   itemized_deductions: Map<Text, Deduction> = Map(),
@@ -18,7 +19,7 @@ pub data Tables {
 }
 
 // The year's facts.
-pub data Filing {
+pub data Filing is Json {
   income: Income,
   expenses: Map<Text, Money> = Map(),    // By their names in `itemized_deductions`.
   carried_in: Map<Text, Money> = Map(),  // Last year's `carry_forward`.
@@ -26,7 +27,7 @@ pub data Filing {
 }
 
 // Every step from the income to the settlement, with the tax under both methods.
-pub data Worksheet {
+pub data Worksheet is Json {
   total_income: Money,
   allowances: List<AllowanceLine>,
   total_allowances: Money,

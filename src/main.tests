@@ -1,0 +1,91 @@
+// These tests run the real main on a simulated machine.
+import server/scenarios { CommandResult, run_command, write_file }
+import ./tax { Worksheet }
+
+const example_tables: Str = embed "../example/tables.json"
+const example_filing: Str = embed "../example/filing.json"
+
+fn with_example(scene: fn()) {
+  files = [("tables", example_tables.bytes), ("filing", example_filing.bytes)]
+  scenarios.run(main, autostart: false, files: files, scene)
+}
+
+fn worksheet(arguments: Str) -> Worksheet {
+  json.decode_strict<Worksheet>(run_command(arguments).stdout)
+}
+
+fn expect_refusal(file: Str, contents: Str, message: Str) {
+  with_example(() => {
+    write_file(file, contents)
+    expect run_command("tables filing")
+      == CommandResult { exit_code: 1, stderr: "income-tax: {message}\n" }
+  })
+}
+
+test "the example itemizes, unless it's forced not to" with scenarios {
+  with_example(() => {
+    free = worksheet("tables filing")
+    expect (free.method, free.tax, free.settlement.refund) == (:itemized, 8_460.81, 3_500)
+    expect free.settlement.carry_forward.get("solar") == 839.19
+
+    forced = worksheet("tables filing --force standard")
+    expect (forced.method, forced.tax) == (:standard, 9_045.86)
+    expect forced.settlement.carry_forward.get("solar") == 254.14
+  })
+}
+
+test "a mistake in the filing is named" with scenarios {
+  (contents, message) = each(
+    (`{"income": {"wages": -1}}`, `filing: "income.wages": can't be negative`),
+    (
+      `{"income": {"wages": 1.001}}`,
+      `filing: "income.wages": must have at most 2 digits after the point`,
+    ),
+    (
+      `{"income": {"wage": 1}}`,
+      `filing: "income": line 1: wage isn't allowed here. Did you mean wages?`,
+    ),
+    (`{"income": {}, "expenses": {"a": 1, "a": 2}}`, `filing: "expenses.*": appears twice`),
+    (
+      `{"income": {}, "expenses": {"yacht": 1}}`,
+      `the tables have no itemized deduction for the expense "yacht"`,
+    ),
+    (
+      `{"income": {}, "carried_in": {"wind": 1}}`,
+      `the credit "wind" is carried in, but isn't in the tables`,
+    ),
+    (
+      `{"income": {}, "carried_in": {"child": 1}}`,
+      `the credit "child" is refundable, so it can't be carried in`,
+    ),
+    (
+      `{"income": {"wages": 92233720368547758.07, "gains": 0.01}}`,
+      "the amounts add up to more than 92233720368547758.07",
+    ),
+    ("", "filing: must be JSON, but is empty"),
+    (`{"income": `, "filing: must be JSON, but ends too soon"),
+  )
+  expect_refusal("filing", contents, message)
+}
+
+test "a mistake in the tables is named" with scenarios {
+  (right, wrong, message) = each(
+    (
+      `0, "percent": 10`,
+      `1, "percent": 10`,
+      `"brackets.ordinary": the first bracket must start from 0`,
+    ),
+    ("48000", "12000", `"brackets.ordinary": each bracket must start above the one before it`),
+    (": 22", ": 101", `"brackets.ordinary[2].percent": must be from 0 to 100`),
+    ("education", "solar", `"credits": two credits have the same name`),
+  )
+  expect_refusal("tables", example_tables.replace(right, wrong), "tables: {message}")
+}
+
+test "a missing file or a wrong option exits with 2" with scenarios {
+  with_example(() => {
+    expect run_command("tables x")
+      == CommandResult { exit_code: 2, stderr: "income-tax: x: no such file or folder\n" }
+    expect run_command("tables filing --force both").exit_code == 2
+  })
+}
