@@ -5,6 +5,7 @@ import io
 import json { Json }
 import system
 import ./methods { Method }
+import ./report
 import ./tax { Filing, Tables }
 
 // Works out a year's income tax, and shows where it comes from.
@@ -12,9 +13,12 @@ data Options {
   tables: cli.File,  // JSON with the brackets, deductions, allowances and credits
   filing: cli.File,  // JSON with the year's income, expenses and payments
   force: Method?,    // use this deduction method, even if it gives more tax
+  as_json: Bool,     // print the worksheet as JSON
 }
 
-Options is cli.Cli { tables as "TABLES", filing as "FILING", force as "--force" }
+Options is cli.Cli {
+  tables as "TABLES", filing as "FILING", force as "--force", as_json as "--json"
+}
 
 type Failure = refused(Text) | io_failed(Text)
 
@@ -28,7 +32,7 @@ fn run(options: Options) {
   tables = read_json<Tables>(options.tables)
   filing = read_json<Filing>(options.filing)
   sheet = tax.prepare(tables, filing, options.force) catch e { fail Failure.refused("{e}") }
-  output = json.pretty(json.encode(sheet)) + "\n"
+  output = if options.as_json { json.pretty(json.encode(sheet)) + "\n" } else { report.text(sheet) }
   io.with_stdout(add => add(output)) catch e { fail Failure.io_failed("output was lost: {e}") }
 }
 

@@ -4,6 +4,7 @@ import ./tax { Worksheet }
 
 const example_tables: Str = embed "../example/tables.json"
 const example_filing: Str = embed "../example/filing.json"
+const example_worksheet: Str = embed "../example/worksheet.txt"
 
 fn with_example(scene: fn()) {
   files = [("tables", example_tables.bytes), ("filing", example_filing.bytes)]
@@ -11,7 +12,7 @@ fn with_example(scene: fn()) {
 }
 
 fn worksheet(arguments: Str) -> Worksheet {
-  json.decode_strict<Worksheet>(run_command(arguments).stdout)
+  json.decode_strict<Worksheet>(run_command("{arguments} --json").stdout)
 }
 
 fn expect_refusal(file: Str, contents: Str, message: Str) {
@@ -19,6 +20,12 @@ fn expect_refusal(file: Str, contents: Str, message: Str) {
     write_file(file, contents)
     expect run_command("tables filing")
       == CommandResult { exit_code: 1, stderr: "income-tax: {message}\n" }
+  })
+}
+
+test "the example's worksheet" with scenarios {
+  with_example(() => {
+    expect run_command("tables filing") == CommandResult { stdout: example_worksheet }
   })
 }
 

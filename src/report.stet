@@ -1,0 +1,123 @@
+// Lays out a worksheet for a person to read.
+
+import unicode { Align }
+import ./credits
+import ./methods { Method }
+import ./money { Money }
+import ./tax { Worksheet }
+
+type Row = List<Text>
+
+// A section that would have only its heading is left out.
+pub fn text(sheet: Worksheet) -> Text {
+  sections = [
+    income_rows(sheet),
+    allowance_rows(sheet),
+    expense_rows(sheet),
+    method_rows(sheet),
+    bracket_rows(sheet),
+    credit_rows(sheet),
+    settlement_rows(sheet),
+    carry_rows(sheet),
+  ]
+  sections.filter(rows => rows.size > 1).map(rows => columns(rows)).join("\n")
+}
+
+// The first row is the heading, and the first column has the labels.
+fn columns(rows: [Row]) -> Text {
+  alignments = List<Align>.filled_by(rows[0].size, at => if at == 0 { :left } else { :right })
+  unicode.format_table(rows, alignments)
+}
+
+fn row(label: Str, amounts: [Money]) -> Row {
+  ["  {label}"] + amounts.map(amount => amount.text().with_commas())
+}
+
+fn income_rows(sheet: Worksheet) -> List<Row> {
+  var rows: List<Row> = [["Income", "Amount", "Deducted", "Taxable"]]
+  assessment = sheet.assessment(sheet.method)
+  for layer in assessment.layers {
+    taxable = layer.to - layer.from
+    if layer.income > 0 {
+      rows.push(row(layer.kind.name, [layer.income, layer.income - taxable, taxable]))
+    }
+  }
+
+  total = sheet.total_income
+  rows + [row("total", [total, total - assessment.taxable, assessment.taxable])]
+}
+
+fn allowance_rows(sheet: Worksheet) -> List<Row> {
+  heading: Row = ["Allowances", "Full", "Withdrawn", "Allowed"]
+  [heading] + sheet.allowances.map(line => {
+    row(line.name, [line.amount, line.amount - line.allowed, line.allowed])
+  })
+}
+
+fn expense_rows(sheet: Worksheet) -> List<Row> {
+  heading: Row = ["Expenses", "Spent", "Allowed"]
+  [heading] + sheet.expenses.map(line => row(line.name, [line.spent, line.allowed]))
+}
+
+fn method_rows(sheet: Worksheet) -> List<Row> {
+  var rows: List<Row> = [["Method", "Deduction", "Allowances", "Taxable", "Tax"]]
+  for method in Method.all {
+    tried = sheet.assessment(method)
+    var cells =
+      row(method.name, [tried.deduction, sheet.total_allowances, tried.taxable, tried.tax])
+    if method == sheet.method {
+      cells.push(if sheet.is_forced { "forced" } else { "chosen" })
+    }
+
+    rows.push(cells)
+  }
+
+  rows
+}
+
+fn bracket_rows(sheet: Worksheet) -> List<Row> {
+  var rows: List<Row> = [["Brackets", "From", "To", "Amount", "Rate", "Tax"]]
+  for layer in sheet.assessment(sheet.method).layers {
+    for slice in layer.slices {
+      var cells = row(layer.kind.name, [slice.from, slice.to, slice.to - slice.from, slice.tax])
+      cells.insert(4, "{slice.percent.text().without_trailing_zeros()}%")
+      rows.push(cells)
+    }
+  }
+
+  rows
+}
+
+table fate_of_unused(kind: credits.Kind) -> Str {
+  :refundable    => "paid out"
+  :nonrefundable => "carried"
+  :expiring      => "expired"
+}
+
+fn credit_rows(sheet: Worksheet) -> List<Row> {
+  var rows: List<Row> = [["Credits", "Available", "Used", "Unused"]]
+  for line in sheet.credits {
+    var cells = row(line.name, [line.available, line.used, line.unused])
+    if line.unused > 0 { cells.push(fate_of_unused(line.kind)) }
+    rows.push(cells)
+  }
+
+  rows
+}
+
+fn settlement_rows(sheet: Worksheet) -> List<Row> {
+  settled = sheet.settlement
+  [
+    ["Result", "Amount"],
+    row("tax", [sheet.tax]),
+    row("credits used", [sheet.tax - settled.tax_after_credits]),
+    row("credits paid out", [settled.credits_paid_out]),
+    row("already paid", [settled.paid]),
+    if settled.refund > 0 { row("refund", [settled.refund]) } else { row("owed", [settled.owed]) },
+  ]
+}
+
+fn carry_rows(sheet: Worksheet) -> List<Row> {
+  heading: Row = ["Carry into next year", "Amount"]
+  [heading] + sheet.settlement.carry_forward.map((name, amount) => row(name, [amount]))
+}

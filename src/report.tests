@@ -1,0 +1,39 @@
+import ./brackets { Bracket }
+import ./credits { Credit }
+import ./stacking { Income, Schedules }
+import ./tax { Filing, Tables }
+
+const flat = Tables {
+  brackets: Schedules { ordinary: [Bracket { from: 0, percent: 12.5 }] },
+  standard_deduction: 100,
+}
+
+test "a forced method is marked, and empty sections are left out" {
+  sheet = tax.prepare(flat, Filing { income: Income { other: 1_000 }, paid: 25 }, force: :itemized)
+  expect text(sheet) == """
+    Income     Amount  Deducted   Taxable
+      other  1,000.00      0.00  1,000.00
+      total  1,000.00      0.00  1,000.00
+
+    Method      Deduction  Allowances   Taxable     Tax
+      standard     100.00        0.00    900.00  112.50
+      itemized       0.00        0.00  1,000.00  125.00  forced
+
+    Brackets  From        To    Amount   Rate     Tax
+      other   0.00  1,000.00  1,000.00  12.5%  125.00
+
+    Result              Amount
+      tax               125.00
+      credits used        0.00
+      credits paid out    0.00
+      already paid       25.00
+      owed              100.00
+
+    """
+}
+
+test "a lost credit is shown, and its name can't forge a line" {
+  tables = Tables { ..flat, credits: [Credit { name: "a\nb", kind: :expiring, amount: 5 }] }
+  shown = text(tax.prepare(tables, Filing { income: Income {} }))
+  expect shown.lines().has("  a\u{FFFD}b         5.00  0.00    5.00  expired")
+}
