@@ -1,7 +1,6 @@
 // Compares `prepare` with a slow model that handles one cent at a time, and calls none of the
 // library's functions. The amounts are a few dollars, so that they often meet at an edge.
 
-import arrays
 import ./allowances { Allowance, Withdrawal }
 import ./brackets { Bracket, Schedule }
 import ./credits { Credit, Credits }
@@ -112,7 +111,8 @@ fn schedule_of(steps: Steps) -> Schedule {
 }
 
 fn inputs(case: Case) -> (Tables, Filing) {
-  [wages, other, interest, dividends, gains] = arrays.map(case.income, cents => money_of(cents))
+  [wages, other, interest, dividends, gains] =
+    case.income.map(cents => money_of(cents)) else panic("there are five kinds of income")
   own = case.investment.map(steps => steps.map(it => schedule_of(it)))
   var tables = Tables {
     brackets: Schedules {
