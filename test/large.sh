@@ -1,0 +1,48 @@
+#!/bin/sh
+# Runs the built program, $PROGRAM, on the largest amounts, and on tables far longer than real ones.
+set -eu
+
+# Fails unless a line of the file `out` matches.
+expect_line() {
+  grep -qE -- "$1" out || { echo "no line matches '$1'"; tail -n 12 out; exit 1; }
+}
+
+echo '{"brackets": {"ordinary": [{"from": 0, "percent": 100}]}}' > tables
+echo '{"income": {"wages": 92233720368547758.06, "gains": 0.01}}' > filing
+"$PROGRAM" tables filing > out
+expect_line '^  owed +92,233,720,368,547,758\.07$'
+
+count=100000
+
+# Prints a format once for each number from 0 below $count, with commas between.
+repeat() {
+  awk -v format="$1" -v count=$count \
+    'BEGIN { for (i = 0; i < count; i++) printf (i ? "," : "") format, i }'
+}
+
+cat > tables <<END
+{
+  "brackets": {"ordinary": [$(repeat '{"from": %de1, "percent": 10}')]},
+  "itemized_deductions": {$(repeat '"e%d": {"cap": 1}')},
+  "allowances": {$(repeat '"a%d": {"amount": 1}')},
+  "credits": [$(repeat '{"name": "c%d", "kind": "nonrefundable", "amount": 1}')]
+}
+END
+cat > filing <<END
+{
+  "income": {"wages": 700000, "gains": 500000},
+  "expenses": {$(repeat '"e%d": 2')},
+  "carried_in": {$(repeat '"c%d": 1')}
+}
+END
+
+# 1,000,000 is taxable, so the tax is 100,000, which uses up the first half of the credits.
+"$PROGRAM" tables filing > out
+expect_line '^  tax +100,000\.00$'
+expect_line '^  owed +0\.00$'
+expect_line '^  c49999 +2\.00 +2\.00 +0\.00$'
+[ "$(grep -c '10%' out)" = $count ]
+[ "$(grep -c 'carried$' out)" = $((count / 2)) ]
+
+"$PROGRAM" tables filing --json > out
+expect_line '"c50000": 2\.00'
