@@ -119,7 +119,17 @@ pub fn stack(income: Income, schedules: Schedules, relief: Money) -> List<Layer>
 }
 
 pub fn tax_on(layers: [Layer]) -> Money {
+  proved require cents_of_tax(layers) <= money.max_money.units
+
   claim result.units == cents_of_tax(layers)
 
-  layers.sum(layer => layer.slices.sum(slice => slice.tax))
+  var total: Money = 0
+  for at, layer in layers {
+    invariant total.units == cents_of_tax(layers[..at])
+
+    prove cents_of_tax(layers[..=at]) <= cents_of_tax(layers)
+    total += layer.slices.sum(slice => slice.tax)
+  }
+
+  total
 }

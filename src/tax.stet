@@ -69,6 +69,8 @@ pub fn prepare(tables: Tables, filing: Filing, force: Method? = none) -> Workshe
   spec refundable =
     tables.credits.sum(credit => if credit.kind == :refundable { credit.amount.units } else { 0 })
 
+  claim never panics
+
   // A filing is refused for a name that the tables don't allow, and otherwise only for its size.
   claim if cents_in_all(tables, filing) <= money.max_money.units {
     succeeds == has_known_names(tables, filing)
