@@ -15,3 +15,12 @@
 4. My allowances only shrink as my income rises, and never go below zero.
 5. A nonrefundable credit can bring my tax to zero, but never creates a refund.
 6. My credits are used in the table's order, and every cent of each is used, refunded, carried into next year or shown as expired.
+
+## Other rules that a user would notice
+- The methods are compared by their tax before credits. So if credits would cover either tax, the lower one still wins, and leaves more credit unused.
+- Each line of the brackets, each withdrawal and each floor is rounded to the nearest cent by itself, with half a cent going up. So the printed lines add up, but their total can be a few cents from a tax that's rounded once.
+- Wages and `other` income always use the ordinary schedule, and so does investment income that has none of its own.
+- Everything in the tables' allowances and credits is taken to apply to this filer. The library decides no eligibility, and credits don't shrink with income.
+- To use a carried-in credit that has no new amount this year, list it in the tables with an amount of 0. If it's listed as `expiring`, this is its last year.
+- An unknown expense is refused even when the standard deduction is forced, since the worksheet shows both methods.
+- A JSON field that's unknown, or is given twice, is refused. Names must match exactly, including their case.
