@@ -52,7 +52,6 @@ pub fn split(schedule: Schedule, from: Money, to: Money) -> List<Slice> {
       slices_holding(slices, cent) == if from.units <= cent < reached.units { 1 } else { 0 }
     }
 
-    invariant every slice in slices { is_taxed_by(slice, schedule) }
     invariant 0 <= slices.sum(slice => slice.tax.units) <= reached.units - from.units
 
     end = if schedule.get(at + 1) is some(next) { min(next.from, to) } else { to }

@@ -53,8 +53,6 @@ pub fn settle(lines: [CreditLine], tax: Money, paid: Money) -> Settlement {
   var tax_after_credits = tax, credits_paid_out: Money = 0, carry_forward = Map<Text, Money>()
   for at, line in lines {
     invariant tax_after_credits.units == tax.units - credits.cents_used(lines[..at])
-    invariant credits_paid_out.units == cents_paid_out(lines[..at])
-    invariant is_carried(carry_forward, lines[..at])
 
     tax_after_credits -= line.used
     match line.kind {

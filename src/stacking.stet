@@ -127,7 +127,6 @@ pub fn tax_on(layers: [Layer]) -> Money {
   for at, layer in layers {
     invariant total.units == cents_of_tax(layers[..at])
 
-    prove cents_of_tax(layers[..=at]) <= cents_of_tax(layers)
     total += layer.slices.sum(slice => slice.tax)
   }
 

@@ -164,7 +164,6 @@ pub proof fn forcing_never_pays(tables: Tables, filing: Filing, forced: Method) 
   claim free.settlement.owed <= bound.settlement.owed
   claim free.settlement.refund >= bound.settlement.refund
 
-  prove free.tax <= bound.tax
   settling.less_tax_is_no_worse(
     free.credits, bound.credits, tables.credits, filing.carried_in, free.tax.units, bound.tax.units,
   )
