@@ -102,6 +102,13 @@ pub fn prepare(tables: Tables, filing: Filing, force: Method? = none) -> Workshe
       )
   }
 
+  // The lines that are shown agree with the totals that were used.
+  claim if succeeds {
+    result.total_income.units == income
+      and result.allowances.map(line => line.allowed.units)
+        == tables.allowances.values().map(each => allowances.cents_left(each, income))
+  }
+
   // The credits are used in order, and the rest is settled or carried.
   claim if succeeds {
     credits.is_used_in_order(result.credits, tables.credits, filing.carried_in, result.tax.units)
