@@ -63,6 +63,7 @@ For all tables and filings, of the worksheet that `prepare` returns:
 
 - A forced method is used. Otherwise the method is one that gives the least tax, and forcing the other never leaves you owing less or getting more back.
 - Every taxable cent is in exactly one line of the brackets, and each line lies within one bracket and is taxed at its rate, to the nearest cent. The tax is the sum of the lines.
+- Interest, dividends and gains each use their own schedule if the tables give one. All other income uses the ordinary schedule.
 - The kinds of income are stacked in the order above, and deductions come off the bottom.
 - Allowances and itemized deductions are what the tables allow at your income. An allowance never rises with income, goes below zero, or falls by more than the extra income.
 - Each credit pays all that it can of the tax left by those before it. Exactly the unused parts of the nonrefundable ones are carried forward.
@@ -71,4 +72,4 @@ For all tables and filings, of the worksheet that `prepare` returns:
 
 **Checked at run time:** the ranges of amounts and percentages, the order of brackets, and that credits have different names. A file that breaks one is refused. In code, building such a value panics, so use `Money.of`, `Schedule.of` and the like for values from outside.
 
-**Only tested:** which schedule each kind of income uses, that a tie goes to the standard deduction, reading and writing JSON, the printed worksheet and the exit codes. The tests also compare `prepare` with a model that handles one cent at a time, and run the built program on tables with 100,000 rows each.
+**Only tested:** that a tie goes to the standard deduction, reading and writing JSON, the printed worksheet and the exit codes. The tests also compare `prepare` with a model that handles one cent at a time, and run the built program on tables with 100,000 rows each.

@@ -19,7 +19,7 @@ pub spec fn slices_holding(slices: [Slice], cent: Int) -> Int {
   slices.count(slice => slice.from.units <= cent < slice.to.units)
 }
 
-spec fn is_within(slice: Slice, schedule: Schedule, at: Int) -> Bool {
+spec fn is_within(slice: Slice, schedule: [Bracket], at: Int) -> Bool {
   0 <= at < schedule.size
     and schedule[at].from <= slice.from < slice.to
     and (at == schedule.size - 1 or slice.to <= schedule[at + 1].from)
@@ -27,7 +27,7 @@ spec fn is_within(slice: Slice, schedule: Schedule, at: Int) -> Bool {
 }
 
 // The slice is inside one bracket, and its tax is that bracket's share of it.
-pub spec fn is_taxed_by(slice: Slice, schedule: Schedule) -> Bool {
+pub spec fn is_taxed_by(slice: Slice, schedule: [Bracket]) -> Bool {
   slice.tax.units == money.exact_share(slice.to.units - slice.from.units, slice.percent)
     and any at in 0..schedule.size { is_within(slice, schedule, at) }
 }

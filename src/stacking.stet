@@ -1,7 +1,7 @@
 // Stacks the kinds of income on top of each other, so that each starts in the bracket where the one
 // below it ended.
 
-import ./brackets { Schedule, Slice }
+import ./brackets { Bracket, Schedule, Slice }
 import ./money { Money }
 
 // From the bottom of the stack to the top. The last three are investment income.
@@ -58,7 +58,24 @@ pub fn Schedules.for_kind(self, kind: Kind) -> read Schedule {
   }
 }
 
-// The cents of income that are stacked under a kind. This gives the order again, apart from Kind's.
+// The next three say again what `of_kind`, `for_kind` and Kind's order do. The claims use only
+// these, so that a slip in the code can't change what's claimed of it.
+spec fn cents_of_kind(income: Income, kind: Kind) -> Int {
+  if kind == :wages { return income.wages.units }
+  if kind == :other { return income.other.units }
+  if kind == :interest { return income.interest.units }
+  if kind == :dividends { return income.dividends.units }
+  income.gains.units
+}
+
+spec fn schedule_for(schedules: Schedules, kind: Kind) -> [Bracket] {
+  if kind == :interest and schedules.interest is some(own) { return own }
+  if kind == :dividends and schedules.dividends is some(own) { return own }
+  if kind == :gains and schedules.gains is some(own) { return own }
+  schedules.ordinary
+}
+
+// The cents of income that are stacked under a kind.
 spec fn cents_under(income: Income, kind: Kind) -> Int {
   earned = income.wages.units + income.other.units
   match kind {
@@ -74,13 +91,13 @@ spec fn cents_under(income: Income, kind: Kind) -> Int {
 // slices cover it exactly, at the rates for that kind.
 pub spec fn is_placed(layer: Layer, income: Income, schedules: Schedules, relief: Int) -> Bool {
   under = cents_under(income, layer.kind)
-  layer.income == income.of_kind(layer.kind)
+  layer.income.units == cents_of_kind(income, layer.kind)
     and layer.from.units == max(under - relief, 0)
     and layer.to.units == max(under + layer.income.units - relief, 0)
     and every slice in layer.slices {
       layer.from <= slice.from
         and slice.to <= layer.to
-        and brackets.is_taxed_by(slice, schedules.for_kind(layer.kind))
+        and brackets.is_taxed_by(slice, schedule_for(schedules, layer.kind))
     }
 }
 

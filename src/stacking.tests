@@ -1,5 +1,3 @@
-import ./brackets { Bracket }
-
 const schedules = Schedules {
   ordinary: [Bracket { from: 0, percent: 10 }, Bracket { from: 1000, percent: 30 }],
   gains: [Bracket { from: 0, percent: 0 }, Bracket { from: 1200, percent: 15 }],
