@@ -62,9 +62,9 @@ Pass `force: :standard` or `force: :itemized` to choose the method. `prepare` fa
 For all tables and filings, of the worksheet that `prepare` returns:
 
 - A forced method is used. Otherwise the method is one that gives the least tax, and forcing the other never leaves you owing less or getting more back.
-- Every taxable cent is in exactly one line of the brackets, and each line lies within one bracket and is taxed at its rate, to the nearest cent. The tax is the sum of the lines.
+- Every taxable cent is in exactly one line of the brackets, and each line lies within one bracket and is taxed at its rate, to the nearest cent. A kind of income has one line for each bracket that it reaches, from the lowest. The tax is the sum of the lines.
 - Interest, dividends and gains each use their own schedule if the tables give one. All other income uses the ordinary schedule.
-- The kinds of income are stacked in the order above, and deductions come off the bottom.
+- Each kind of income has one layer, with its full amount, even if none of it is taxable. They're stacked in the order above, and deductions come off the bottom.
 - Allowances and itemized deductions are what the tables allow at your income. An allowance never rises with income, goes below zero, or falls by more than the extra income.
 - Each credit pays all that it can of the tax left by those before it. Exactly the unused parts of the nonrefundable ones are carried forward.
 - A refund is never more than what you paid plus this year's refundable credits, and you never owe more than your income.

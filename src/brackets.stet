@@ -32,6 +32,15 @@ pub spec fn is_taxed_by(slice: Slice, schedule: [Bracket]) -> Bool {
     and any at in 0..schedule.size { is_within(slice, schedule, at) }
 }
 
+// Each slice starts where the one before it ends, and that's at the edge of a bracket. Without
+// this, a bracket could be cut into pieces so small that the tax on each rounds to nothing.
+pub spec fn is_cut_only_at_edges(slices: [Slice], schedule: [Bracket]) -> Bool {
+  every i in 1..slices.size {
+    slices[i - 1].to == slices[i].from
+      and any bracket in schedule { bracket.from == slices[i].from }
+  }
+}
+
 // Returns a slice for each bracket that the span reaches, from the lowest.
 pub fn split(schedule: Schedule, from: Money, to: Money) -> List<Slice> {
   require from <= to
@@ -42,6 +51,7 @@ pub fn split(schedule: Schedule, from: Money, to: Money) -> List<Slice> {
 
   claim every slice in result { from <= slice.from and slice.to <= to }
   claim every slice in result { is_taxed_by(slice, schedule) }
+  claim is_cut_only_at_edges(result, schedule)
   claim 0 <= result.sum(slice => slice.tax.units) <= to.units - from.units
 
   var slices = List<Slice>(), reached = from
@@ -52,6 +62,8 @@ pub fn split(schedule: Schedule, from: Money, to: Money) -> List<Slice> {
       slices_holding(slices, cent) == if from.units <= cent < reached.units { 1 } else { 0 }
     }
 
+    invariant if slices.last() is some(last) { last.to == reached and from < reached }
+    invariant is_cut_only_at_edges(slices, schedule)
     invariant 0 <= slices.sum(slice => slice.tax.units) <= reached.units - from.units
 
     end = if schedule.get(at + 1) is some(next) { min(next.from, to) } else { to }

@@ -8,7 +8,8 @@ pub type Method = standard | itemized
 // The tax before credits, if this deduction is taken.
 pub data Assessment { deduction: Money, taxable: Money, layers: List<Layer>, tax: Money }
 
-// Every taxable cent is in exactly one slice, and the tax is the sum of the slices' taxes.
+// Every kind of income has its layer, every taxable cent is in exactly one slice, and the tax is
+// the sum of the slices' taxes.
 pub spec fn is_assessed(
   assessment: Assessment,
   income: Income,
@@ -19,6 +20,7 @@ pub spec fn is_assessed(
   taxable = assessment.taxable.units
   taxable == max(income.cents() - relief, 0)
     and assessment.tax.units == stacking.cents_of_tax(assessment.layers)
+    and stacking.has_every_kind(assessment.layers)
     and (every layer in assessment.layers { stacking.is_placed(layer, income, schedules, relief) })
     and every cent: Int {
       stacking.slices_holding(assessment.layers, cent) == if 0 <= cent < taxable { 1 } else { 0 }

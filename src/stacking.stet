@@ -91,14 +91,19 @@ spec fn cents_under(income: Income, kind: Kind) -> Int {
 // slices cover it exactly, at the rates for that kind.
 pub spec fn is_placed(layer: Layer, income: Income, schedules: Schedules, relief: Int) -> Bool {
   under = cents_under(income, layer.kind)
+  schedule = schedule_for(schedules, layer.kind)
   layer.income.units == cents_of_kind(income, layer.kind)
     and layer.from.units == max(under - relief, 0)
     and layer.to.units == max(under + layer.income.units - relief, 0)
+    and brackets.is_cut_only_at_edges(layer.slices, schedule)
     and every slice in layer.slices {
-      layer.from <= slice.from
-        and slice.to <= layer.to
-        and brackets.is_taxed_by(slice, schedule_for(schedules, layer.kind))
+      layer.from <= slice.from and slice.to <= layer.to and brackets.is_taxed_by(slice, schedule)
     }
+}
+
+// There's one layer for each kind, even one that has nothing taxable, from the bottom up.
+pub spec fn has_every_kind(layers: [Layer]) -> Bool {
+  layers.map(layer => layer.kind) == [Kind.wages, :other, :interest, :dividends, :gains]
 }
 
 pub spec fn slices_holding(layers: [Layer], cent: Int) -> Int {
@@ -114,7 +119,7 @@ pub fn stack(income: Income, schedules: Schedules, relief: Money) -> List<Layer>
   proved require income.cents() <= money.max_money.units
 
   spec taxable = max(income.cents() - relief.units, 0)
-  claim result.map(layer => layer.kind) == Kind.all
+  claim has_every_kind(result)
   claim every layer in result { is_placed(layer, income, schedules, relief.units) }
   claim every cent: Int {
     slices_holding(result, cent) == if 0 <= cent < taxable { 1 } else { 0 }
