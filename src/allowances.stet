@@ -32,10 +32,21 @@ pub proof fn shrinks_gradually(allowance: Allowance, lower: Money, higher: Money
   claim allowance.left_at(lower) - allowance.left_at(higher) <= higher - lower
 }
 
+// There's a line for each allowance, in the table's order, with its full amount and what's left.
+pub spec fn is_allowed(
+  lines: [AllowanceLine],
+  allowances: Map<Text, Allowance>,
+  income: Int,
+) -> Bool {
+  lines.map(line => line.name) == allowances.keys()
+    and lines.map(line => line.amount) == allowances.values().map(allowance => allowance.amount)
+    and lines.map(line => line.allowed.units)
+      == allowances.values().map(allowance => cents_left(allowance, income))
+}
+
 // Each allowance is withdrawn by itself, against the same income.
 pub fn allow(allowances: Map<Text, Allowance>, income: Money) -> List<AllowanceLine> {
-  claim result.map(line => line.allowed.units)
-    == allowances.values().map(allowance => cents_left(allowance, income.units))
+  claim is_allowed(result, allowances, income.units)
   claim result.sum(line => line.allowed.units)
     <= allowances.values().sum(allowance => allowance.amount.units)
 

@@ -21,13 +21,23 @@ pub spec fn balance(lines: [CreditLine], tax: Int, paid: Int) -> Int {
   tax - credits.cents_used(lines) - cents_paid_out(lines) - paid
 }
 
-// The map has the unused part of each nonrefundable credit, and nothing else.
+// Each figure follows from the tax, the credits' lines and what was paid.
+pub spec fn is_settled(settlement: Settlement, lines: [CreditLine], tax: Int, paid: Int) -> Bool {
+  settlement.tax_after_credits.units == tax - credits.cents_used(lines)
+    and settlement.credits_paid_out.units == cents_paid_out(lines)
+    and settlement.paid.units == paid
+    and settlement.owed.units == max(balance(lines, tax, paid), 0)
+    and settlement.refund.units == max(-balance(lines, tax, paid), 0)
+}
+
+// The map has the unused part of each nonrefundable credit, and nothing else. An entry of zero
+// would get next year's filing refused, once a credit that's used up is dropped from the tables.
 pub spec fn is_carried(carried: Map<Text, Money>, lines: [CreditLine]) -> Bool {
   (every line in lines {
     if line.kind == :nonrefundable and line.unused > 0 { carried.get(line.name) == line.unused }
   })
     and every name, amount in carried {
-      any line in lines {
+      amount > 0 and any line in lines {
         line.name == name and line.kind == :nonrefundable and line.unused == amount
       }
     }
@@ -40,14 +50,7 @@ pub fn settle(lines: [CreditLine], tax: Money, paid: Money) -> Settlement {
   }
 
   claim fails == (cents_paid_out(lines) + paid.units > money.max_money.units)
-  claim if succeeds {
-    result.tax_after_credits.units == tax.units - credits.cents_used(lines)
-      and result.credits_paid_out.units == cents_paid_out(lines)
-      and result.paid == paid
-      and result.owed.units == max(balance(lines, tax.units, paid.units), 0)
-      and result.refund.units == max(-balance(lines, tax.units, paid.units), 0)
-  }
-
+  claim if succeeds { is_settled(result, lines, tax.units, paid.units) }
   claim if succeeds { is_carried(result.carry_forward, lines) }
 
   var tax_after_credits = tax, credits_paid_out: Money = 0, carry_forward = Map<Text, Money>()

@@ -42,6 +42,8 @@ pub data Worksheet is Json {
 }
 
 pub fn Worksheet.assessment(self, method: Method) -> read Assessment {
+  claim result == if method == :standard { @standard } else { @itemized }
+
   match method {
     :standard => @standard
     :itemized => @itemized
@@ -86,6 +88,14 @@ pub fn prepare(tables: Tables, filing: Filing, force: Method? = none) -> Workshe
       }
   }
 
+  // The worksheet says whether it was forced, and a tie goes to the standard deduction.
+  claim if succeeds {
+    result.is_forced == (force is not none)
+      and if force is none and result.standard.tax == result.itemized.tax {
+        result.method == :standard
+      }
+  }
+
   // Under each method, every taxable cent is in one bracket, at its kind's place in the stack.
   claim if succeeds {
     methods.is_assessed(result.standard, filing.income, tables.brackets, allowed)
@@ -105,16 +115,16 @@ pub fn prepare(tables: Tables, filing: Filing, force: Method? = none) -> Workshe
   // The lines that are shown agree with the totals that were used.
   claim if succeeds {
     result.total_income.units == income
-      and result.allowances.map(line => line.allowed.units)
-        == tables.allowances.values().map(each => allowances.cents_left(each, income))
+      and allowances.is_allowed(result.allowances, tables.allowances, income)
   }
 
   // The credits are used in order, and the rest is settled or carried.
   claim if succeeds {
     credits.is_used_in_order(result.credits, tables.credits, filing.carried_in, result.tax.units)
       and settling.is_carried(result.settlement.carry_forward, result.credits)
-      and result.settlement.owed.units - result.settlement.refund.units
-        == settling.balance(result.credits, result.tax.units, filing.paid.units)
+      and settling.is_settled(
+        result.settlement, result.credits, result.tax.units, filing.paid.units,
+      )
   }
 
   // No credit that isn't refundable adds a cent to what can be refunded.
