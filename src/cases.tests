@@ -1,0 +1,100 @@
+// Tables and filings for tests to draw. The amounts are a few dollars, so that they often meet at
+// an edge.
+
+import ./allowances { Allowance, Withdrawal }
+import ./brackets { Bracket, Schedule }
+import ./credits { Credit, Credits }
+import ./itemizing { Deduction }
+import ./methods { Method }
+import ./money { Amount, Money, Percent, Rate }
+import ./stacking { Income, Schedules }
+import ./tax { Filing, Tables }
+
+pub type Cents = Int where 0 <= it <= 300
+pub type Width = Int where 1 <= it <= 200
+pub type WholePercent = Int where 0 <= it <= 100
+pub type FourPlaces = Int where 0 <= it <= 9_999
+
+// Whole percentages are drawn often, since they're the ones that give ties and exact half cents.
+pub data CasePercent { whole: WholePercent, places: FourPlaces? }
+
+pub fn CasePercent.millionths(self) -> Int { min(@whole * 10_000 + (@places else 0), 1_000_000) }
+
+// Each bracket's width and rate. The last has no end, whatever its width.
+pub type Steps = [(Width, CasePercent); 4]
+
+pub data Case {
+  income: [Cents; 5],  // Wages, other, interest, dividends and gains.
+  ordinary: Steps,
+  investment: [Steps?; 3],
+  standard: Cents,
+  expenses: [CaseExpense?; 3],
+  allowances: [CaseAllowance?; 2],
+  credits: [CaseCredit?; 4],
+  paid: Cents,
+  force: Method?,
+}
+
+pub data CaseExpense { spent: Cents, floor: CasePercent, cap: Cents? }
+pub data CaseAllowance { amount: Cents, above: Cents, percent: CasePercent }
+pub data CaseCredit { kind: credits.Kind, amount: Cents, carried_in: Cents }
+
+fn money_of(cents: Int) -> Money { Amount.units(cents) }
+fn percent_of(percent: CasePercent) -> Percent { Rate.units(percent.millionths()) }
+
+fn schedule_of(steps: Steps) -> Schedule {
+  var listed = List<Bracket>(), from = 0
+  for (width, percent) in steps {
+    listed.push(Bracket { from: money_of(from), percent: percent_of(percent) })
+    from += width
+  }
+
+  listed
+}
+
+pub fn inputs(case: Case) -> (Tables, Filing) {
+  [wages, other, interest, dividends, gains] =
+    case.income.map(cents => money_of(cents)) else panic("there are five kinds of income")
+  own = case.investment.map(steps => steps.map(it => schedule_of(it)))
+  var tables = Tables {
+    brackets: Schedules {
+      ordinary: schedule_of(case.ordinary),
+      interest: own[0],
+      dividends: own[1],
+      gains: own[2],
+    },
+    standard_deduction: money_of(case.standard),
+  }
+
+  var filing = Filing {
+    income: Income { wages, other, interest, dividends, gains },
+    paid: money_of(case.paid),
+  }
+
+  for at, listed in case.expenses {
+    expense = listed else continue
+    filing.expenses["{at}"] = money_of(expense.spent)
+    tables.itemized_deductions["{at}"] = Deduction {
+      floor_percent: percent_of(expense.floor),
+      cap: expense.cap.map(it => money_of(it)),
+    }
+  }
+
+  for at, listed in case.allowances {
+    allowance = listed else continue
+    withdrawal = Withdrawal {
+      above: money_of(allowance.above),
+      percent: percent_of(allowance.percent),
+    }
+
+    tables.allowances["{at}"] = Allowance { amount: money_of(allowance.amount), withdrawal }
+  }
+
+  for at, listed in case.credits {
+    credit = listed else continue
+    tables.credits.push(Credit { name: "{at}", kind: credit.kind, amount: money_of(credit.amount) })
+    if credit.kind != :refundable { filing.carried_in["{at}"] = money_of(credit.carried_in) }
+  }
+
+  (tables, filing)
+}
