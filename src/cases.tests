@@ -39,61 +39,81 @@ pub data CaseExpense { spent: Cents, floor: CasePercent, cap: Cents? }
 pub data CaseAllowance { amount: Cents, above: Cents, percent: CasePercent }
 pub data CaseCredit { kind: credits.Kind, amount: Cents, carried_in: Cents }
 
-fn money_of(cents: Int) -> Money { Amount.units(cents) }
+// No figure on a case's worksheet is above 1,500 units, which fits in a Money even for the largest.
+pub type Unit = Int where 1 <= it <= 6_000_000_000_000_000
+
+// A case's own size, the size of a real return, and any size at all.
+pub fn sizes(unit: Unit) -> List<Unit> { [1, 10_000 + unit % 90_000, unit] }
+
+// These aren't sorted, so that a change of order shows.
+pub const names: List<Text> = ["solar", "local tax", "élève", `a "b" \c`]
+
+fn money_of(cents: Int, unit: Unit) -> Money { Amount.units(cents * unit) }
 fn percent_of(percent: CasePercent) -> Percent { Rate.units(percent.millionths()) }
 
-fn schedule_of(steps: Steps) -> Schedule {
+fn schedule_of(steps: Steps, unit: Unit) -> Schedule {
   var listed = List<Bracket>(), from = 0
   for (width, percent) in steps {
-    listed.push(Bracket { from: money_of(from), percent: percent_of(percent) })
+    listed.push(Bracket { from: money_of(from, unit), percent: percent_of(percent) })
     from += width
   }
 
   listed
 }
 
-pub fn inputs(case: Case) -> (Tables, Filing) {
+// Every amount is multiplied by `unit`, so those that met at an edge still do.
+pub fn inputs(case: Case, unit: Unit = 1) -> (Tables, Filing) {
   [wages, other, interest, dividends, gains] =
-    case.income.map(cents => money_of(cents)) else panic("there are five kinds of income")
-  own = case.investment.map(steps => steps.map(it => schedule_of(it)))
+    case.income.map(cents => money_of(cents, unit)) else panic("there are five kinds of income")
+  own = case.investment.map(steps => steps.map(it => schedule_of(it, unit)))
   var tables = Tables {
     brackets: Schedules {
-      ordinary: schedule_of(case.ordinary),
+      ordinary: schedule_of(case.ordinary, unit),
       interest: own[0],
       dividends: own[1],
       gains: own[2],
     },
-    standard_deduction: money_of(case.standard),
+    standard_deduction: money_of(case.standard, unit),
   }
 
   var filing = Filing {
     income: Income { wages, other, interest, dividends, gains },
-    paid: money_of(case.paid),
+    paid: money_of(case.paid, unit),
   }
 
   for at, listed in case.expenses {
     expense = listed else continue
-    filing.expenses["{at}"] = money_of(expense.spent)
-    tables.itemized_deductions["{at}"] = Deduction {
+    filing.expenses[names[at]] = money_of(expense.spent, unit)
+    tables.itemized_deductions[names[at]] = Deduction {
       floor_percent: percent_of(expense.floor),
-      cap: expense.cap.map(it => money_of(it)),
+      cap: expense.cap.map(it => money_of(it, unit)),
     }
   }
 
   for at, listed in case.allowances {
     allowance = listed else continue
     withdrawal = Withdrawal {
-      above: money_of(allowance.above),
+      above: money_of(allowance.above, unit),
       percent: percent_of(allowance.percent),
     }
 
-    tables.allowances["{at}"] = Allowance { amount: money_of(allowance.amount), withdrawal }
+    tables.allowances[names[at]] = Allowance {
+      amount: money_of(allowance.amount, unit),
+      withdrawal,
+    }
   }
 
   for at, listed in case.credits {
     credit = listed else continue
-    tables.credits.push(Credit { name: "{at}", kind: credit.kind, amount: money_of(credit.amount) })
-    if credit.kind != :refundable { filing.carried_in["{at}"] = money_of(credit.carried_in) }
+    tables.credits.push(Credit {
+      name: names[at],
+      kind: credit.kind,
+      amount: money_of(credit.amount, unit),
+    })
+
+    if credit.kind != :refundable {
+      filing.carried_in[names[at]] = money_of(credit.carried_in, unit)
+    }
   }
 
   (tables, filing)

@@ -65,7 +65,7 @@ fn model(case: Case) -> Answer {
       balance -= 1
     }
 
-    if left > 0 and credit.kind == :nonrefundable { carried.push(("{at}", left)) }
+    if left > 0 and credit.kind == :nonrefundable { carried.push((cases.names[at], left)) }
   }
 
   Answer { method, tax: due, balance: balance - case.paid, carried }
