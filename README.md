@@ -73,4 +73,4 @@ For all tables and filings, of the worksheet that `prepare` returns:
 
 **Checked at run time:** the ranges of amounts and percentages, the order of brackets, and that credits have different names. A file that breaks one is refused. In code, building such a value panics, so use `Money.of`, `Schedule.of` and the like for values from outside.
 
-**Only tested:** reading and writing JSON, the printed worksheet and the exit codes. The tests also compare `prepare` with a model that handles one cent at a time and with one that writes out the whole worksheet for amounts of any size, and run the built program on tables with 100,000 rows each.
+**Only tested:** reading and writing JSON, the printed worksheet and the exit codes. The tests also compare `prepare` with a model that handles one cent at a time and with one that writes out the whole worksheet for amounts of any size. They read the printed worksheet back, to see that its figures are the right ones and add up, and run the built program on tables with 100,000 rows each.

@@ -1,0 +1,211 @@
+// Reads the printed worksheet back as a person would, on drawn inputs. One test checks that its
+// figures are the worksheet's, and the other that they add up, from the page alone.
+
+import ./cases { Case, Unit }
+import ./money { Amount, Money, Rate }
+import ./report
+import ./tax { Worksheet }
+
+// `note` is a word after the figures, such as "chosen".
+data Line { label: Text, figures: List<Amount>, rate: Rate? = none, note: Text = "" }
+
+// The lines under each heading. A heading's cells are joined by "|".
+type Page = Map<Text, List<Line>>
+
+const income = "Income|Amount|Deducted|Taxable"
+const allowances = "Allowances|Full|Withdrawn|Allowed"
+const expenses = "Expenses|Spent|Allowed"
+const methods = "Method|Deduction|Allowances|Taxable|Tax"
+const brackets = "Brackets|From|To|Amount|Rate|Tax"
+const credits = "Credits|Available|Used|Unused"
+const outcome = "Result|Amount"
+const carried = "Carry into next year|Amount"
+
+// Columns are at least two spaces apart.
+fn cells(line: Str) -> List<Text> {
+  line.split_text("  ").filter(cell => not cell.is_blank()).map(cell => "{cell.trim()}")
+}
+
+fn read_line(text: Str) -> Line {
+  found = cells(text)
+  var line = Line { label: found[0], figures: [] }
+  for cell in found[1..] {
+    if cell.strip_suffix("%") is some(number) {
+      line.rate = Rate.read(number)
+    } else if Amount.read(cell.replace(",", "")) is some(figure) {
+      line.figures.push(figure)
+    } else {
+      line.note += cell
+    }
+  }
+
+  line
+}
+
+fn read_page(text: Str) -> List<(Text, List<Line>)> {
+  text.split_text("\n\n").map(section => {
+    lines = section.lines()
+    (cells(lines[0]).join("|"), lines[1..].map(line => read_line(line)))
+  })
+}
+
+fn expected_page(sheet: Worksheet) -> List<(Text, List<Line>)> {
+  used = if sheet.method == :standard { sheet.standard } else { sheet.itemized }
+  settled = sheet.settlement
+
+  var income_lines = used.layers.filter(layer => layer.income != 0).map(layer => {
+    income_line(layer.kind.name, layer.income, layer.to - layer.from)
+  })
+
+  income_lines.push(income_line("total", sheet.total_income, used.taxable))
+
+  allowance_lines = sheet.allowances.map(line => {
+    Line { label: line.name, figures: [line.amount, line.amount - line.allowed, line.allowed] }
+  })
+
+  expense_lines =
+    sheet.expenses.map(line => Line { label: line.name, figures: [line.spent, line.allowed] })
+
+  mark = if sheet.is_forced { "forced" } else { "chosen" }
+  method_lines = [("standard", sheet.standard), ("itemized", sheet.itemized)].map(
+    ((label, tried)) => {
+      figures: List<Amount> = [tried.deduction, sheet.total_allowances, tried.taxable, tried.tax]
+      Line { label, figures, note: if label == sheet.method.name { mark } else { "" } }
+    }
+  )
+
+  bracket_lines = used.layers.flat_map(layer => layer.slices.map(slice => {
+    figures: List<Amount> = [slice.from, slice.to, slice.to - slice.from, slice.tax]
+    Line { label: layer.kind.name, figures, rate: slice.percent }
+  }))
+
+  credit_lines = sheet.credits.map(line => {
+    note = match line.kind {
+      _ if line.unused == 0 => ""
+      :refundable => "paid out"
+      :nonrefundable => "carried"
+      :expiring => "expired"
+    }
+
+    Line { label: line.name, figures: [line.available, line.used, line.unused], note }
+  })
+
+  outcome_lines: List<Line> = [
+    single("tax", sheet.tax),
+    single("credits used", sheet.credits.sum(line => line.used)),
+    single("credits paid out", settled.credits_paid_out),
+    single("already paid", settled.paid),
+    if settled.refund == 0 {
+      single("owed", settled.owed)
+    } else {
+      single("refund", settled.refund)
+    },
+  ]
+
+  sections: List<(Text, List<Line>)> = [
+    (income, income_lines),
+    (allowances, allowance_lines),
+    (expenses, expense_lines),
+    (methods, method_lines),
+    (brackets, bracket_lines),
+    (credits, credit_lines),
+    (outcome, outcome_lines),
+    (carried, settled.carry_forward.map((name, amount) => single(name, amount))),
+  ]
+  sections.filter(((_, lines)) => not lines.is_empty())
+}
+
+fn income_line(label: Str, amount: Amount, taxable: Amount) -> Line {
+  Line { label, figures: [amount, amount - taxable, taxable] }
+}
+
+fn single(label: Str, figure: Amount) -> Line { Line { label, figures: [figure] } }
+
+test "the printed figures are the worksheet's" (case: Case, unit: Unit) {
+  for size in cases.sizes(unit) {
+    (tables, filing) = cases.inputs(case, size)
+    sheet = tax.prepare(tables, filing, case.force)
+    expect read_page(report.text(sheet)) == expected_page(sheet)
+  }
+}
+
+fn lines_under(page: Page, heading: Str) -> List<Line> { page.get(heading) else [] }
+
+fn column_total(lines: [Line], column: Int) -> Amount { lines.sum(line => line.figures[column]) }
+
+fn line_named(lines: [Line], label: Str) -> Line {
+  lines.first_where(line => line.label == label) else panic("no line is labeled {label}")
+}
+
+// The line of the method that's marked as chosen or forced.
+fn marked_method(page: Page) -> Line {
+  marked = lines_under(page, methods).filter(line => line.note != "")
+  expect marked.size == 1
+  marked[0]
+}
+
+fn expect_income_adds_up(page: Page) {
+  total = line_named(lines_under(page, income), "total")
+  kinds = lines_under(page, income).filter(line => line.label != "total")
+  for column in 0..3 { expect column_total(kinds, column) == total.figures[column] }
+
+  for heading in [income, allowances, credits] {
+    for line in lines_under(page, heading) {
+      expect line.figures[0] == line.figures[1] + line.figures[2]
+    }
+  }
+
+  tried = lines_under(page, methods)
+  expect line_named(tried, "itemized").figures[0] == column_total(lines_under(page, expenses), 1)
+  for line in tried {
+    expect line.figures[1] == column_total(lines_under(page, allowances), 2)
+    expect line.figures[2] == max(total.figures[0] - line.figures[0] - line.figures[1], 0)
+  }
+
+  expect marked_method(page).figures[2] == total.figures[2]
+}
+
+fn expect_brackets_add_up(page: Page) {
+  slices = lines_under(page, brackets)
+  var reached: Amount = 0
+  for line in slices {
+    expect line.figures[0] == reached
+    reached += line.figures[2]
+    expect line.figures[1] == reached
+
+    rate = line.rate else panic("a bracket's line has no rate")
+    expect line.figures[2].mul_div(rate.units, 1_000_000, :half_up) == line.figures[3]
+  }
+
+  for kind in lines_under(page, income) {
+    own = slices.filter(line => kind.label == "total" or line.label == kind.label)
+    expect column_total(own, 2) == kind.figures[2]
+  }
+
+  expect column_total(slices, 3) == marked_method(page).figures[3]
+}
+
+fn expect_outcome_adds_up(page: Page) {
+  [due, used, paid_out, paid, last] =
+    lines_under(page, outcome) else panic("a result has five lines")
+  listed = lines_under(page, credits)
+  expect due.figures[0] == marked_method(page).figures[3]
+  expect used.figures[0] == column_total(listed, 1)
+  expect paid_out.figures[0] == column_total(listed.filter(line => line.note == "paid out"), 2)
+
+  balance = due.figures[0] - used.figures[0] - paid_out.figures[0] - paid.figures[0]
+  expect last == single(if balance < 0 { "refund" } else { "owed" }, balance.abs())
+  expect lines_under(page, carried) == listed
+    .filter(line => line.note == "carried")
+    .map(line => single(line.label, line.figures[2]))
+}
+
+test "the printed figures add up" (case: Case, unit: Unit) {
+  for size in cases.sizes(unit) {
+    (tables, filing) = cases.inputs(case, size)
+    page = Map.of_pairs(read_page(report.text(tax.prepare(tables, filing, case.force))))
+    expect_income_adds_up(page)
+    expect_brackets_add_up(page)
+    expect_outcome_adds_up(page)
+  }
+}
