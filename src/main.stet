@@ -20,7 +20,7 @@ Options is cli.Cli {
   tables as "TABLES", filing as "FILING", force as "--force", as_json as "--json"
 }
 
-type Failure = refused(Text) | io_failed(Text)
+type Failure = bad_usage(cli.Error) | refused(Text) | io_failed(Text)
 
 // An unknown field is refused, since a misspelled one would silently change the tax.
 fn read_json<T: Json + Owned>(file: cli.File) -> T {
@@ -28,18 +28,27 @@ fn read_json<T: Json + Owned>(file: cli.File) -> T {
   json.decode_strict<T>(source) catch e { fail Failure.refused("{file.path()}: {e}") }
 }
 
-fn run(options: Options) {
+// The other ways to print end the program with their own exit code if the reader has gone.
+fn print(output: Str) {
+  io.write_stdout(output) catch e { fail Failure.io_failed("output was lost: {e}") }
+}
+
+fn run() {
+  options = cli.read<Options>("income-tax", prints_help: false) catch e {
+    if e.reason != :help { fail Failure.bad_usage(e) }
+    return print(e.help.map(line => "{line}\n").join(""))
+  }
+
   tables = read_json<Tables>(options.tables)
   filing = read_json<Filing>(options.filing)
   sheet = tax.prepare(tables, filing, options.force) catch e { fail Failure.refused("{e}") }
-  output = if options.as_json { json.pretty(json.encode(sheet)) + "\n" } else { report.text(sheet) }
-  io.with_stdout(add => add(output)) catch e { fail Failure.io_failed("output was lost: {e}") }
+  print(if options.as_json { json.pretty(json.encode(sheet)) + "\n" } else { report.text(sheet) })
 }
 
 fn main() -> u8 {
-  options = cli.read<Options>("income-tax") catch e { return cli.report(e) }
-  run(options) catch failure {
+  run() catch failure {
     return match failure {
+      :bad_usage(e) => cli.report(e)
       :refused(message) => io.report(1, "income-tax: {system.unquoted_line(message)}")
       :io_failed(message) => io.report(2, "income-tax: {system.unquoted_line(message)}")
     }

@@ -96,3 +96,11 @@ test "a missing file or a wrong option exits with 2" with scenarios {
     expect run_command("tables filing --force both").exit_code == 2
   })
 }
+
+test "--help prints the usage" with scenarios {
+  with_example(() => {
+    ran = run_command("--help")
+    expect (ran.exit_code, ran.stderr) == (0, "")
+    expect ran.stdout.starts_with("usage: income-tax [options] TABLES FILING\nWorks out")
+  })
+}

@@ -46,3 +46,7 @@ expect_line '^  c49999 +2\.00 +2\.00 +0\.00$'
 
 "$PROGRAM" tables filing --json > out
 expect_line '"c50000": 2\.00'
+
+# The reader leaves partway through, since this worksheet is far larger than a pipe holds.
+{ "$PROGRAM" tables filing 2> errors || echo $? > code; } | head -n 1 > out
+[ "$(cat code)" = 2 ]
