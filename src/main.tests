@@ -1,5 +1,8 @@
 // These tests run the real main on a simulated machine.
 import server/scenarios { CommandResult, run_command, write_file }
+import ./cases { Case, Unit }
+import ./credits { Credit, CreditLine }
+import ./money
 import ./tax { Worksheet }
 
 const example_tables: Str = embed "../example/tables.json"
@@ -102,5 +105,78 @@ test "--help prints the usage" with scenarios {
     ran = run_command("--help")
     expect (ran.exit_code, ran.stderr) == (0, "")
     expect ran.stdout.starts_with("usage: income-tax [options] TABLES FILING\nWorks out")
+  })
+}
+
+// Cuts the object out of what --json prints, byte for byte, as a user would. It's the last field.
+fn printed_carry_forward(arguments: Str) -> Text {
+  printed = run_command("{arguments} --json").stdout
+  rest = printed.cut_text(`"carry_forward": `).1 else panic("no carry_forward was printed")
+  rest.trim_suffix("\n  }\n}\n")
+}
+
+fn write_filing(wages: Str, carried_in: Str) {
+  write_file("filing", `{"income": {"wages": ` + wages + `}, "carried_in": ` + carried_in + "}")
+}
+
+test "what --json carries forward is next year's carried_in" with scenarios {
+  with_example(() => {
+    // The example leaves 839.19 of the solar credit, and there's no new credit after that.
+    carried = printed_carry_forward("tables filing")
+    later_tables = `{"brackets": {"ordinary": [{"from": 0, "percent": 10}]},`
+      + `"credits": [{"name": "solar", "kind": "nonrefundable", "amount": 0}]}`
+    write_file("tables", later_tables)
+    write_filing("5000", carried)
+    expect worksheet("tables filing").credits == [
+      CreditLine {
+        name: "solar",
+        kind: :nonrefundable,
+        available: 839.19,
+        used: 500,
+        unused: 339.19,
+      },
+    ]
+
+    // The third year uses the rest.
+    write_filing("5000", printed_carry_forward("tables filing"))
+    expect worksheet("tables filing").settlement.owed == 160.81
+    expect printed_carry_forward("tables filing") == "\{}"
+
+    // If it's listed as expiring, what this year doesn't use is lost.
+    write_file("tables", later_tables.replace("nonrefundable", "expiring"))
+    write_filing("5000", carried)
+    expect worksheet("tables filing").credits[0].unused == 339.19
+    expect printed_carry_forward("tables filing") == "\{}"
+  })
+}
+
+test "no cent of a credit is lost between years" (case: Case, unit: Unit) with scenarios {
+  (tables, filing) = cases.inputs(case, unit)
+  first = tax.prepare(tables, filing)
+  later = Tables { ..tables, credits: tables.credits.map(credit => Credit { ..credit, amount: 0 }) }
+  with_example(() => {
+    write_file("tables", json.encode(tables))
+    write_file("filing", json.encode(filing))
+    write_filing("0", printed_carry_forward("tables filing"))
+    write_file("tables", json.encode(later))
+    expect worksheet("tables filing").credits.map(line => line.available.units)
+      == first.credits.map(line => if line.kind == :nonrefundable { line.unused.units } else { 0 })
+  })
+}
+
+test "any name and any amount can be carried" (name: Text) with scenarios {
+  credit = Credit { name, kind: :nonrefundable, amount: money.max_money }
+  tables = json.decode_strict<Tables>(example_tables)
+  with_example(() => {
+    write_file("tables", json.encode(Tables { ..tables, credits: [credit] }))
+    write_filing("0", "\{}")
+    write_filing("0", printed_carry_forward("tables filing"))
+    write_file("tables", json.encode(Tables {
+      ..tables,
+      credits: [Credit { ..credit, amount: 0 }],
+    }))
+
+    expect worksheet("tables filing").settlement.carry_forward
+      == Map.of_pairs([(name, money.max_money)])
   })
 }
