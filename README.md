@@ -9,7 +9,7 @@ A Stet library, with a small command, that works out a year's income tax from yo
     tmp/main example/tables.json example/filing.json --force standard
     tmp/main example/tables.json example/filing.json --json
 
-The first prints [example/worksheet.txt](example/worksheet.txt). `--force` takes `standard` or `itemized`. The command exits with 1 if the tables or the filing are refused, and with 2 for a wrong option, a file that can't be read or output that can't be written, as on a full disk or a closed pipe.
+The first prints [example/worksheet.txt](example/worksheet.txt), and the last [example/worksheet.json](example/worksheet.json). `--force` takes `standard` or `itemized`. The command exits with 1 if the tables or the filing are refused, and with 2 for a wrong option, a file that can't be read or output that can't be written, as on a full disk or a closed pipe.
 
 Amounts have at most two decimal places, and can't be negative. Percentages are from 0 to 100, with at most four places. The example's figures are made up.
 

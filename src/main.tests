@@ -8,6 +8,7 @@ import ./tax { Worksheet }
 const example_tables: Str = embed "../example/tables.json"
 const example_filing: Str = embed "../example/filing.json"
 const example_worksheet: Str = embed "../example/worksheet.txt"
+const example_json: Str = embed "../example/worksheet.json"
 
 fn with_example(scene: fn()) {
   files = [("tables", example_tables.bytes), ("filing", example_filing.bytes)]
@@ -29,6 +30,37 @@ fn expect_refusal(file: Str, contents: Str, message: Str) {
 test "the example's worksheet" with scenarios {
   with_example(() => {
     expect run_command("tables filing") == CommandResult { stdout: example_worksheet }
+    expect run_command("tables filing --json") == CommandResult { stdout: example_json }
+  })
+}
+
+test "the command prints what the library returns" (case: Case, unit: Unit) with scenarios {
+  (tables, filing) = cases.inputs(case, unit)
+  sheet = tax.prepare(tables, filing, case.force)
+  arguments = "tables filing"
+    + if case.force is some(method) { " --force {method.name}" } else { "" }
+  with_example(() => {
+    write_file("tables", json.encode(tables))
+    write_file("filing", json.encode(filing))
+    expect run_command(arguments) == CommandResult { stdout: report.text(sheet) }
+    expect worksheet(arguments) == sheet
+  })
+}
+
+test "each kind of income and its schedule are read by the names in the README" with scenarios {
+  with_example(() => {
+    write_file(
+      "tables",
+      `{"brackets": {"gains": [{"from": 0, "percent": 4.0001}], `
+        + `"dividends": [{"from": 0, "percent": 3}], "interest": [{"from": 0, "percent": 2}], `
+        + `"ordinary": [{"from": 0, "percent": 1}]}}`,
+    )
+    write_file(
+      "filing",
+      `{"income": {"gains": 50000, "dividends": 400, "interest": 300, "other": 200, "wages": 100}}`,
+    )
+    expect worksheet("tables filing").standard.layers.map(layer => layer.slices[0].tax)
+      == [1, 2, 6, 12, 2_000.05]
   })
 }
 
@@ -54,6 +86,14 @@ test "a mistake in the filing is named" with scenarios {
     (
       `{"income": {"wage": 1}}`,
       `filing: "income": line 1: wage isn't allowed here. Did you mean wages?`,
+    ),
+    (`{"Income": {}}`, "filing: line 1: Income isn't allowed here. Did you mean income?"),
+    (`{"income": {"wages": 1, "wages": 2}}`, `filing: "income.wages": appears twice`),
+    (`{"income": {"wages": 92233720368547758.08}}`, `filing: "income.wages": is out of range`),
+    (`{"income": {}, "carried_in": {"solar": -1}}`, `filing: "carried_in.*": can't be negative`),
+    (
+      `{"income": {}, "expenses": {"Medical": 1}}`,
+      `the tables have no itemized deduction for the expense "Medical"`,
     ),
     (`{"income": {}, "expenses": {"a": 1, "a": 2}}`, `filing: "expenses.*": appears twice`),
     (
@@ -87,6 +127,23 @@ test "a mistake in the tables is named" with scenarios {
     ),
     ("48000", "12000", `"brackets.ordinary": each bracket must start above the one before it`),
     (": 22", ": 101", `"brackets.ordinary[2].percent": must be from 0 to 100`),
+    (": 22", ": -1", `"brackets.ordinary[2].percent": must be from 0 to 100`),
+    (
+      ": 22",
+      ": 22.00001",
+      `"brackets.ordinary[2].percent": must have at most 4 digits after the point`,
+    ),
+    (
+      `0, "percent": 0}`,
+      `1, "percent": 0}`,
+      `"brackets.gains": the first bracket must start from 0`,
+    ),
+    (
+      "withdrawal",
+      "withdrawl",
+      `"allowances.*": line 20: withdrawl isn't allowed here. Did you mean withdrawal?`,
+    ),
+    (`"kind": "expiring", `, "", `"credits[0].kind": is needed`),
     ("education", "solar", `"credits": two credits have the same name`),
   )
   expect_refusal("tables", example_tables.replace(right, wrong), "tables: {message}")
