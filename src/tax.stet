@@ -74,7 +74,8 @@ pub fn prepare(tables: Tables, filing: Filing, force: Method? = none) -> Workshe
   claim never panics
 
   // A filing is refused for a name that the tables don't allow, and otherwise only for its size.
-  claim if cents_in_all(tables, filing) <= money.max_money.units {
+  // The limit is written out, so that lowering `max_money` can't lower what's promised.
+  claim if cents_in_all(tables, filing) <= 9_223_372_036_854_775_807 {
     succeeds == has_known_names(tables, filing)
   }
 
