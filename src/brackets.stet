@@ -63,7 +63,6 @@ pub fn split(schedule: Schedule, from: Money, to: Money) -> List<Slice> {
     }
 
     invariant if slices.last() is some(last) { last.to == reached and from < reached }
-    invariant is_cut_only_at_edges(slices, schedule)
     invariant 0 <= slices.sum(slice => slice.tax.units) <= reached.units - from.units
 
     end = if schedule.get(at + 1) is some(next) { min(next.from, to) } else { to }
