@@ -64,13 +64,19 @@ For all tables and filings, of the worksheet that `prepare` returns:
 - A forced method is used, and is marked as forced. Otherwise the method is the one that gives less tax, or the standard deduction in a tie, and forcing the other never leaves you owing less or getting more back.
 - Every taxable cent is in exactly one line of the brackets, and each line lies within one bracket and is taxed at its rate, to the nearest cent. A kind of income has one line for each bracket that it reaches, from the lowest. The tax is the sum of the lines.
 - Interest, dividends and gains each use their own schedule if the tables give one. All other income uses the ordinary schedule.
-- Each kind of income has one layer, with its full amount, even if none of it is taxable. They're stacked in the order above, and deductions come off the bottom.
+- Each kind of income is there once, with its full amount, even if none of it is taxable. They're stacked in the order above, and deductions come off the bottom.
 - Allowances and itemized deductions are what the tables allow at your income, and each has a line with its name and its full amount. An allowance never rises with income, goes below zero, or falls by more than the extra income.
 - Each credit pays all that it can of the tax left by those before it. Exactly the unused parts of the nonrefundable ones are carried forward.
-- The tax after credits, the credits paid out, and what's owed or refunded follow exactly from those lines and from what you paid, which is shown as you gave it.
+- The tax after credits, the credits paid out, and what's owed or refunded follow exactly from the credits' lines and from what you paid, which is recorded as you gave it.
 - A refund is never more than what you paid plus this year's refundable credits, and you never owe more than your income.
 - `prepare` never panics. So long as all the amounts together fit in about 92 quadrillion, it refuses only an unknown expense, or a carried-in credit that's unknown or refundable.
 
 **Checked at run time:** the ranges of amounts and percentages, the order of brackets, and that credits have different names. A file that breaks one is refused. In code, building such a value panics, so use `Money.of`, `Schedule.of` and the like for values from outside.
 
-**Only tested:** reading and writing JSON, the printed worksheet and the exit codes. The tests also compare `prepare` with a model that handles one cent at a time and with one that writes out the whole worksheet for amounts of any size. They read the printed worksheet back, to see that its figures are the right ones and add up, and run the built program on tables with 100,000 rows each.
+**Only tested:** the proofs start at the `Tables` and `Filing` that `prepare` is given, and stop at the `Worksheet` that it returns. So they don't cover these:
+
+- The printed worksheet. It's read back on drawn inputs, to see that its figures are the worksheet's and that they add up. Its spacing and commas are compared only on examples.
+- Reading and writing JSON, including giving one year's printed `carry_forward` to the next year.
+- The options, the exit codes, and which reason a refusal gives.
+
+The tests also compare `prepare` with two models, on percentages of up to four places. One handles a cent at a time, and the other writes out every field of the worksheet, for amounts up to 90 quadrillion. A script runs the built program on tables with 100,000 rows each.
