@@ -4,10 +4,10 @@ A Stet library, with a small command, that works out a year's income tax from yo
 
 ## The command
 
-    stet build
-    tmp/main example/tables.json example/filing.json
-    tmp/main example/tables.json example/filing.json --force standard
-    tmp/main example/tables.json example/filing.json --json
+    stet build src/income-tax/main.stet -o tmp/income-tax
+    tmp/income-tax example/tables.json example/filing.json
+    tmp/income-tax example/tables.json example/filing.json --force standard
+    tmp/income-tax example/tables.json example/filing.json --json
 
 The first prints [example/worksheet.txt](example/worksheet.txt), and the last [example/worksheet.json](example/worksheet.json). `--force` takes `standard` or `itemized`. The command exits with 1 if the tables or the filing are refused, and with 2 for a wrong option, a file that can't be read or output that can't be written, as on a full disk or a closed pipe.
 
@@ -34,13 +34,11 @@ Amounts have at most two decimal places, and can't be negative. Percentages are 
 
 ## The library
 
-Call `prepare` in [src/tax.stet](src/tax.stet), which reads no files and prints nothing. `Tables` and `Filing` have the fields above. From a file in src/:
+Add this folder to your project with `stet add DIR home/tax`, where `home` is any scope that you like. Then call `prepare` in [tax.stet](tax.stet), which reads no files and prints nothing. `Tables` and `Filing` have the fields above.
 
 ```stet
-import ./brackets { Bracket }
-import ./report
-import ./stacking { Income, Schedules }
-import ./tax { Filing, Tables }
+import home/tax { Bracket, Filing, Income, Schedules, Tables }
+import home/tax/report
 
 fn main() {
   tables = Tables {
@@ -55,7 +53,7 @@ fn main() {
 }
 ```
 
-Pass `force: :standard` or `force: :itemized` to choose the method. `prepare` fails with `itemizing.UnknownExpense`, `credits.BadCarry` or `money.TooLarge`.
+Pass `force: :standard` or `force: :itemized` to choose the method. `prepare` fails with `tax.UnknownExpense`, `tax.BadCarry` or `tax.TooLarge`.
 
 ## What's proved
 

@@ -8,7 +8,7 @@ import ./itemizing { Deduction }
 import ./methods { Method }
 import ./money { Amount, Money, Percent, Rate }
 import ./stacking { Income, Schedules }
-import ./tax { Filing, Tables }
+import ../tax { Filing, Tables }
 
 pub type Cents = Int where 0 <= it <= 300
 pub type Width = Int where 1 <= it <= 200

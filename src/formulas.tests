@@ -10,7 +10,7 @@ import ./methods { Assessment, Method }
 import ./money { Amount, Money, Percent }
 import ./settling { Settlement }
 import ./stacking { Kind, Layer }
-import ./tax { Filing, Tables, Worksheet }
+import ../tax { Filing, Tables, Worksheet }
 
 fn part(amount: Amount, percent: Percent) -> Money {
   Amount.units(Int((i128(amount.units) * i128(percent.units) + 500_000) / 1_000_000))

@@ -3,7 +3,7 @@
 
 import ./cases { Case, CasePercent, Steps }
 import ./methods { Method }
-import ./tax
+import ../tax
 
 data Answer { method: Method, tax: Int, balance: Int, carried: List<(Text, Int)> }
 

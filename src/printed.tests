@@ -3,8 +3,8 @@
 
 import ./cases { Case, Unit }
 import ./money { Amount, Money, Rate }
-import ./report
-import ./tax { Worksheet }
+import ../report
+import ../tax { Worksheet }
 
 // `note` is a word after the figures, such as "chosen".
 data Line { label: Text, figures: List<Amount>, rate: Rate? = none, note: Text = "" }

@@ -40,7 +40,7 @@ pub spec fn Income.cents(self) -> Int {
   @wages.units + @other.units + @interest.units + @dividends.units + @gains.units
 }
 
-pub fn Income.total(self) -> Money {
+pub fn Income.total(self) -> Money fails money.TooLarge {
   claim fails == (@cents() > money.max_money.units)
   claim if succeeds { result.units == @cents() }
 

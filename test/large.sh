@@ -2,6 +2,10 @@
 # Runs the built program, $PROGRAM, on the largest amounts, and on tables far longer than real ones.
 set -eu
 
+scratch=$(mktemp -d)
+trap 'rm -rf "$scratch"' EXIT
+cd "$scratch"
+
 # Fails unless a line of the file `out` matches.
 expect_line() {
   grep -qE -- "$1" out || { echo "no line matches '$1'"; tail -n 12 out; exit 1; }

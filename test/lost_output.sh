@@ -2,6 +2,10 @@
 # Output that can't be written exits with 2, and says why. This needs real files and pipes.
 set -eu
 
+scratch=$(mktemp -d)
+trap 'rm -rf "$scratch"' EXIT
+cd "$scratch"
+
 if [ ! -c /dev/full ]; then
   echo "this machine has no /dev/full" > "$SKIP_FILE"
   exit 0

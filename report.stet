@@ -1,10 +1,9 @@
 // Lays out a worksheet for a person to read.
 
+pub module
+
 import unicode { Align }
-import ./credits
-import ./methods { Method }
-import ./money { Money }
-import ./tax { Worksheet }
+import ./tax { CreditKind, Method, Money, Worksheet }
 
 type Row = List<Text>
 
@@ -88,7 +87,7 @@ fn bracket_rows(sheet: Worksheet) -> List<Row> {
   rows
 }
 
-table fate_of_unused(kind: credits.Kind) -> Str {
+table fate_of_unused(kind: CreditKind) -> Str {
   :refundable    => "paid out"
   :nonrefundable => "carried"
   :expiring      => "expired"

@@ -1,13 +1,48 @@
 // Works out a year's income tax, and shows where it comes from. Start with `prepare`.
 
+pub module
+
 import json { Json }
-import ./allowances { Allowance, AllowanceLine }
-import ./credits { CreditLine, Credits }
-import ./itemizing { Deduction, ExpenseLine }
-import ./methods { Assessment, Method }
-import ./money { Money }
-import ./settling { Settlement }
-import ./stacking { Income, Schedules }
+import ./src/allowances
+import ./src/brackets
+import ./src/credits
+import ./src/itemizing
+import ./src/methods
+import ./src/money
+import ./src/settling
+import ./src/stacking
+
+// What callers need to build the tables and a filing.
+pub type Amount = money.Amount
+pub type Money = money.Money
+pub type Rate = money.Rate
+pub type Percent = money.Percent
+pub type Bracket = brackets.Bracket
+pub type Schedule = brackets.Schedule
+pub type Schedules = stacking.Schedules
+pub type Income = stacking.Income
+pub type Deduction = itemizing.Deduction
+pub type Allowance = allowances.Allowance
+pub type Withdrawal = allowances.Withdrawal
+pub type Credit = credits.Credit
+pub type Credits = credits.Credits
+pub type CreditKind = credits.Kind
+pub type Method = methods.Method
+
+// The parts of a worksheet.
+pub type AllowanceLine = allowances.AllowanceLine
+pub type ExpenseLine = itemizing.ExpenseLine
+pub type Assessment = methods.Assessment
+pub type Layer = stacking.Layer
+pub type IncomeKind = stacking.Kind
+pub type Slice = brackets.Slice
+pub type CreditLine = credits.CreditLine
+pub type Settlement = settling.Settlement
+
+// Why a filing is refused.
+pub type UnknownExpense = itemizing.UnknownExpense
+pub type BadCarry = credits.BadCarry
+pub type TooLarge = money.TooLarge
 
 // The year's rules, with the allowances and credits that this filer qualifies for.
 pub data Tables is Json {
@@ -65,7 +100,8 @@ spec fn cents_in_all(tables: Tables, filing: Filing) -> Int {
 }
 
 // Uses the method that gives less tax, unless one is forced.
-pub fn prepare(tables: Tables, filing: Filing, force: Method? = none) -> Worksheet {
+pub fn prepare(tables: Tables, filing: Filing, force: Method? = none) -> Worksheet
+    fails UnknownExpense | BadCarry | TooLarge {
   spec income = filing.income.cents()
   spec allowed = tables.allowances.values().sum(each => allowances.cents_left(each, income))
   spec refundable =

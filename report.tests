@@ -1,8 +1,4 @@
-import ./brackets { Bracket }
-import ./credits { Credit }
-import ./money { Percent }
-import ./stacking { Income, Schedules }
-import ./tax { Filing, Tables }
+import ./tax { Bracket, Credit, Filing, Income, Percent, Schedules, Tables }
 
 const flat = Tables {
   brackets: Schedules { ordinary: [Bracket { from: 0, percent: 12.5 }] },

@@ -1,14 +1,14 @@
 // These tests run the real main on a simulated machine.
+import tax { Worksheet }
 import server/scenarios { CommandResult, run_command, write_file }
-import ./cases { Case, Unit }
-import ./credits { Credit, CreditLine }
-import ./money
-import ./tax { Worksheet }
+import ../cases { Case, Unit }
+import ../credits { Credit, CreditLine }
+import ../money
 
-const example_tables: Str = embed "../example/tables.json"
-const example_filing: Str = embed "../example/filing.json"
-const example_worksheet: Str = embed "../example/worksheet.txt"
-const example_json: Str = embed "../example/worksheet.json"
+const example_tables: Str = embed "../../example/tables.json"
+const example_filing: Str = embed "../../example/filing.json"
+const example_worksheet: Str = embed "../../example/worksheet.txt"
+const example_json: Str = embed "../../example/worksheet.json"
 
 fn with_example(scene: fn()) {
   files = [("tables", example_tables.bytes), ("filing", example_filing.bytes)]

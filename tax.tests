@@ -1,7 +1,3 @@
-import ./allowances { Withdrawal }
-import ./brackets { Bracket }
-import ./credits { Credit }
-
 fn tables() -> Tables {
   Tables {
     brackets: Schedules {

@@ -4,9 +4,8 @@ import cli
 import io
 import json { Json }
 import system
-import ./methods { Method }
-import ./report
-import ./tax { Filing, Tables }
+import tax { Filing, Method, Tables }
+import tax/report
 
 // Works out a year's income tax, and shows where it comes from.
 data Options {
