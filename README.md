@@ -53,6 +53,8 @@ fn main() {
 }
 ```
 
+`report.text` is for a worksheet as `prepare` returned it, and may panic on one whose figures were changed.
+
 Pass `force: :standard` or `force: :itemized` to choose the method. `prepare` fails with `tax.UnknownExpense`, `tax.BadCarry` or `tax.TooLarge`.
 
 ## What's proved
@@ -76,5 +78,6 @@ For all tables and filings, of the worksheet that `prepare` returns:
 - The printed worksheet. It's read back on drawn inputs, to see that its figures are the worksheet's and that they add up. Its spacing and commas are compared only on examples.
 - Reading and writing JSON, including giving one year's printed `carry_forward` to the next year.
 - The options, the exit codes, and which reason a refusal gives.
+- That another project can add the library, and use its types.
 
 The tests also compare `prepare` with two models, on percentages of up to four places. One handles a cent at a time, and the other writes out every field of the worksheet, for amounts up to 90 quadrillion. A script runs the built program on tables with 100,000 rows each.

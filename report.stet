@@ -7,7 +7,8 @@ import ./tax { CreditKind, Method, Money, Worksheet }
 
 type Row = List<Text>
 
-// A section that would have only its heading is left out.
+// Takes a worksheet as `prepare` returned it, and may panic if its figures disagree. A section that
+// would have only its heading is left out.
 pub fn text(sheet: Worksheet) -> Text {
   sections = [
     income_rows(sheet),
