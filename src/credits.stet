@@ -1,6 +1,7 @@
 // Uses credits against the tax, one after another.
 
 import ./money { Money }
+import ./names
 
 // The kinds differ only in what happens to the part that the tax doesn't use up.
 pub type Kind =
@@ -11,7 +12,8 @@ pub type Kind =
 pub data Credit { name: Text, kind: Kind, amount: Money }
 
 // They're used in this order. Two of one name would both get what was carried in under it.
-pub type Credits = List<Credit> where has_distinct_names(it), "two credits have the same name"
+pub type Credits = List<Credit>
+  where names.are_distinct(it.map(credit => credit.name)), "two credits have the same name"
 
 // `available` is this year's amount and what was carried in. It's split into `used` and `unused`.
 pub data CreditLine { name: Text, kind: Kind, available: Money, used: Money, unused: Money }
@@ -27,24 +29,6 @@ BadCarry is Shown {
       :refundable(name) => "the credit \"{name}\" is refundable, so it can't be carried in"
     }
   }
-}
-
-fn has_distinct_names(credits: [Credit]) -> Bool {
-  claim result == every j in 0..credits.size {
-    every i in 0..j { credits[i].name != credits[j].name }
-  }
-
-  var seen = Set<Text>()
-  for at, credit in credits {
-    invariant every name: Text {
-      seen.has(name) == any i in 0..at { credits[i].name == name }
-    }
-
-    if seen.has(credit.name) { return false }
-    seen.add(credit.name)
-  }
-
-  true
 }
 
 pub spec fn can_carry_in(credits: [Credit], carried_in: Map<Text, Money>) -> Bool {
