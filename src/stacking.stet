@@ -36,6 +36,16 @@ pub fn Income.of_kind(self, kind: Kind) -> Money {
   }
 }
 
+pub fn Income.add(edit self, kind: Kind, amount: Money) {
+  match kind {
+    :wages => @wages += amount
+    :other => @other += amount
+    :interest => @interest += amount
+    :dividends => @dividends += amount
+    :gains => @gains += amount
+  }
+}
+
 pub spec fn Income.cents(self) -> Int {
   @wages.units + @other.units + @interest.units + @dividends.units + @gains.units
 }
