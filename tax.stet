@@ -135,8 +135,8 @@ pub fn prepare(tables: Tables, filing: Filing, force: Method? = none) -> Workshe
 
   // Under each method, every taxable cent is in one bracket, at its kind's place in the stack.
   claim if succeeds {
-    methods.is_assessed(result.standard, filing.income, tables.brackets, allowed)
-      and methods.is_assessed(result.itemized, filing.income, tables.brackets, allowed)
+    methods.is_assessed(result.standard, filing.income, Income {}, tables.brackets, allowed)
+      and methods.is_assessed(result.itemized, filing.income, Income {}, tables.brackets, allowed)
   }
 
   // What's deducted is what the tables allow at this income.

@@ -32,6 +32,7 @@
       {
         "kind": "wages",
         "income": 72000.00,
+        "losses": 0.00,
         "from": 0.00,
         "to": 55062.63,
         "slices": [
@@ -58,6 +59,7 @@
       {
         "kind": "other",
         "income": 0.00,
+        "losses": 0.00,
         "from": 55062.63,
         "to": 55062.63,
         "slices": []
@@ -65,6 +67,7 @@
       {
         "kind": "interest",
         "income": 1250.50,
+        "losses": 0.00,
         "from": 55062.63,
         "to": 56313.13,
         "slices": [
@@ -79,6 +82,7 @@
       {
         "kind": "dividends",
         "income": 0.00,
+        "losses": 0.00,
         "from": 56313.13,
         "to": 56313.13,
         "slices": []
@@ -86,6 +90,7 @@
       {
         "kind": "gains",
         "income": 15000.00,
+        "losses": 0.00,
         "from": 56313.13,
         "to": 71313.13,
         "slices": [
@@ -113,6 +118,7 @@
       {
         "kind": "wages",
         "income": 72000.00,
+        "losses": 0.00,
         "from": 0.00,
         "to": 53481.42,
         "slices": [
@@ -139,6 +145,7 @@
       {
         "kind": "other",
         "income": 0.00,
+        "losses": 0.00,
         "from": 53481.42,
         "to": 53481.42,
         "slices": []
@@ -146,6 +153,7 @@
       {
         "kind": "interest",
         "income": 1250.50,
+        "losses": 0.00,
         "from": 53481.42,
         "to": 54731.92,
         "slices": [
@@ -160,6 +168,7 @@
       {
         "kind": "dividends",
         "income": 0.00,
+        "losses": 0.00,
         "from": 54731.92,
         "to": 54731.92,
         "slices": []
@@ -167,6 +176,7 @@
       {
         "kind": "gains",
         "income": 15000.00,
+        "losses": 0.00,
         "from": 54731.92,
         "to": 69731.92,
         "slices": [

@@ -13,36 +13,44 @@ pub data Assessment { deduction: Money, taxable: Money, layers: List<Layer>, tax
 pub spec fn is_assessed(
   assessment: Assessment,
   income: Income,
+  losses: Income,
   schedules: Schedules,
   allowances: Int,
 ) -> Bool {
   relief = assessment.deduction.units + allowances
   taxable = assessment.taxable.units
-  taxable == max(income.cents() - relief, 0)
+  taxable == max(income.cents() - losses.cents() - relief, 0)
     and assessment.tax.units == stacking.cents_of_tax(assessment.layers)
     and stacking.has_every_kind(assessment.layers)
-    and (every layer in assessment.layers { stacking.is_placed(layer, income, schedules, relief) })
+    and (every layer in assessment.layers {
+      stacking.is_placed(layer, income, losses, schedules, relief)
+    })
     and every cent: Int {
       stacking.slices_holding(assessment.layers, cent) == if 0 <= cent < taxable { 1 } else { 0 }
     }
 }
 
+// `losses` is what they took from each kind of income.
 pub fn assess(
   income: Income,
   schedules: Schedules,
   deduction: Money,
   allowances: Money,
+  losses: Income = Income {},
 ) -> Assessment {
+  proved require income.covers(losses)
+
   claim fails == (max(income.cents(), deduction.units + allowances.units) > money.max_money.units)
   claim if succeeds {
-    result.deduction == deduction and is_assessed(result, income, schedules, allowances.units)
+    result.deduction == deduction
+      and is_assessed(result, income, losses, schedules, allowances.units)
   }
 
   claim if succeeds { result.tax <= result.taxable }
 
   relief = money.add(deduction, allowances)
-  taxable = money.excess(income.total(), relief)
-  layers = stacking.stack(income, schedules, relief)
+  taxable = money.excess(income.total() - losses.total(), relief)
+  layers = stacking.stack(income, schedules, relief, losses)
   Assessment { deduction, taxable, tax: stacking.tax_on(layers), layers }
 }
 

@@ -8,6 +8,12 @@ test "the deduction and the allowances both come off the income" {
   expect assess(Income { wages: 100 }, schedules, deduction: 200, allowances: 50).taxable == 0
 }
 
+test "only the income that losses leave is taxable" {
+  schedules = Schedules { ordinary: [Bracket { from: 0, percent: 10 }] }
+  assessment = assess(Income { wages: 900, gains: 100 }, schedules, 200, 50, Income { gains: 70 })
+  expect (assessment.taxable, assessment.tax) == (680, 68)
+}
+
 test "the lower tax wins, and a tie goes to the standard deduction" {
   expect choose(standard_tax: 10, itemized_tax: 9.99, forced: none) == :itemized
   expect choose(standard_tax: 10, itemized_tax: 10, forced: none) == :standard

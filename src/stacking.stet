@@ -23,8 +23,16 @@ pub data Schedules {
   gains: Schedule? = none,
 }
 
-// One kind's place in the taxable income. It's smaller than `income` by what was deducted from it.
-pub data Layer { kind: Kind, income: Money, from: Money, to: Money, slices: List<Slice> }
+// One kind's place in the taxable income. It's smaller than `income` by what `losses` took from it,
+// and by what was then deducted.
+pub data Layer {
+  kind: Kind,
+  income: Money,
+  losses: Money = 0,
+  from: Money,
+  to: Money,
+  slices: List<Slice>,
+}
 
 pub fn Income.of_kind(self, kind: Kind) -> Money {
   match kind {
@@ -97,14 +105,30 @@ spec fn cents_under(income: Income, kind: Kind) -> Int {
   }
 }
 
-// The layer is where its kind belongs once `relief` has come off the bottom of the stack, and its
-// slices cover it exactly, at the rates for that kind.
-pub spec fn is_placed(layer: Layer, income: Income, schedules: Schedules, relief: Int) -> Bool {
-  under = cents_under(income, layer.kind)
+// Taking `losses` leaves no kind of income below zero.
+pub spec fn Income.covers(self, losses: Income) -> Bool {
+  losses.wages <= @wages
+    and losses.other <= @other
+    and losses.interest <= @interest
+    and losses.dividends <= @dividends
+    and losses.gains <= @gains
+}
+
+// The layer is where its kind belongs once each kind has given up its `losses` and `relief` has
+// come off the bottom of the stack. Its slices cover it exactly, at the rates for that kind.
+pub spec fn is_placed(
+  layer: Layer,
+  income: Income,
+  losses: Income,
+  schedules: Schedules,
+  relief: Int,
+) -> Bool {
+  under = cents_under(income, layer.kind) - cents_under(losses, layer.kind)
   schedule = schedule_for(schedules, layer.kind)
   layer.income.units == cents_of_kind(income, layer.kind)
+    and layer.losses.units == cents_of_kind(losses, layer.kind)
     and layer.from.units == max(under - relief, 0)
-    and layer.to.units == max(under + layer.income.units - relief, 0)
+    and layer.to.units == max(under + layer.income.units - layer.losses.units - relief, 0)
     and brackets.is_cut_only_at_edges(layer.slices, schedule)
     and every slice in layer.slices {
       layer.from <= slice.from and slice.to <= layer.to and brackets.is_taxed_by(slice, schedule)
@@ -124,13 +148,19 @@ pub spec fn cents_of_tax(layers: [Layer]) -> Int {
   layers.sum(layer => layer.slices.sum(slice => slice.tax.units))
 }
 
-// Returns a layer for every kind, from the bottom up. `relief` is all that's deducted from income.
-pub fn stack(income: Income, schedules: Schedules, relief: Money) -> List<Layer> {
-  proved require income.cents() <= money.max_money.units
+// Returns a layer for every kind, from the bottom up. `losses` is what they took from each kind,
+// and `relief` is all that's deducted from the rest.
+pub fn stack(
+  income: Income,
+  schedules: Schedules,
+  relief: Money,
+  losses: Income = Income {},
+) -> List<Layer> {
+  proved require income.cents() <= money.max_money.units and income.covers(losses)
 
-  spec taxable = max(income.cents() - relief.units, 0)
+  spec taxable = max(income.cents() - losses.cents() - relief.units, 0)
   claim has_every_kind(result)
-  claim every layer in result { is_placed(layer, income, schedules, relief.units) }
+  claim every layer in result { is_placed(layer, income, losses, schedules, relief.units) }
   claim every cent: Int {
     slices_holding(result, cent) == if 0 <= cent < taxable { 1 } else { 0 }
   }
@@ -140,11 +170,13 @@ pub fn stack(income: Income, schedules: Schedules, relief: Money) -> List<Layer>
   var layers = List<Layer>(), under: Money = 0
   for kind in Kind.all {
     amount = income.of_kind(kind)
+    lost = losses.of_kind(kind)
+    left = amount - lost
     from = money.excess(under, relief)
-    to = money.excess(under + amount, relief)
+    to = money.excess(under + left, relief)
     slices = brackets.split(schedules.for_kind(kind), from, to)
-    layers.push(Layer { kind, income: amount, from, to, slices })
-    under += amount
+    layers.push(Layer { kind, income: amount, losses: lost, from, to, slices })
+    under += left
   }
 
   layers

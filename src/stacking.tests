@@ -46,6 +46,14 @@ test "relief comes off wages first, and then up the stack" {
   expect spans(stack(income, schedules, 999)) == ""
 }
 
+test "what losses leave is stacked, and relief comes off the bottom of that" {
+  income = Income { wages: 10, other: 20, interest: 30, gains: 50 }
+  layers = stack(income, schedules, 15, losses: Income { wages: 4, interest: 30, gains: 1 })
+  expect spans(layers) == "other 0.00-11.00, gains 11.00-60.00"
+  expect layers.map(layer => (layer.income, layer.losses))
+    == [(10, 4), (20, 0), (30, 30), (0, 0), (50, 1)]
+}
+
 test "a total that doesn't fit is refused" {
   expect Income { wages: money.max_money, gains: 0.01 }.total() fails money.TooLarge {}
 }
