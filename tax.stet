@@ -7,6 +7,7 @@ import ./src/allowances
 import ./src/brackets
 import ./src/credits
 import ./src/itemizing
+import ./src/losses
 import ./src/methods
 import ./src/money
 import ./src/settling
@@ -21,6 +22,8 @@ pub type Bracket = brackets.Bracket
 pub type Schedule = brackets.Schedule
 pub type Schedules = stacking.Schedules
 pub type Income = stacking.Income
+pub type Loss = losses.Loss
+pub type Losses = losses.Losses
 pub type Deduction = itemizing.Deduction
 pub type Allowance = allowances.Allowance
 pub type Withdrawal = allowances.Withdrawal
@@ -30,6 +33,7 @@ pub type CreditKind = credits.Kind
 pub type Method = methods.Method
 
 // The parts of a worksheet.
+pub type LossLine = losses.LossLine
 pub type AllowanceLine = allowances.AllowanceLine
 pub type ExpenseLine = itemizing.ExpenseLine
 pub type Assessment = methods.Assessment
@@ -40,6 +44,7 @@ pub type CreditLine = credits.CreditLine
 pub type Settlement = settling.Settlement
 
 // Why a filing is refused.
+pub type UnknownLoss = losses.UnknownLoss
 pub type UnknownExpense = itemizing.UnknownExpense
 pub type BadCarry = credits.BadCarry
 pub type TooLarge = money.TooLarge
@@ -51,19 +56,24 @@ pub data Tables is Json {
   itemized_deductions: Map<Text, Deduction> = Map(),
   allowances: Map<Text, Allowance> = Map(),
   credits: Credits = [],
+  losses: Losses = [],
 }
 
 // The year's facts.
 pub data Filing is Json {
   income: Income,
-  expenses: Map<Text, Money> = Map(),    // By their names in `itemized_deductions`.
-  carried_in: Map<Text, Money> = Map(),  // Last year's `carry_forward`.
-  paid: Money = 0,                       // Tax that was withheld, or paid in advance.
+  expenses: Map<Text, Money> = Map(),           // By their names in `itemized_deductions`.
+  carried_in: Map<Text, Money> = Map(),         // Last year's `carry_forward`.
+  paid: Money = 0,                              // Tax that was withheld, or paid in advance.
+  losses: Map<Text, Money> = Map(),             // This year's, by their names in the tables.
+  losses_carried_in: Map<Text, Money> = Map(),  // Last year's `loss_carry_forward`.
 }
 
 // Every step from the income to the settlement, with the tax under both methods.
 pub data Worksheet is Json {
-  total_income: Money,
+  total_income: Money,  // Before losses.
+  losses: List<LossLine>,
+  income_after_losses: Money,
   allowances: List<AllowanceLine>,
   total_allowances: Money,
   expenses: List<ExpenseLine>,
@@ -101,7 +111,7 @@ spec fn cents_in_all(tables: Tables, filing: Filing) -> Int {
 
 // Uses the method that gives less tax, unless one is forced.
 pub fn prepare(tables: Tables, filing: Filing, force: Method? = none) -> Worksheet
-    fails UnknownExpense | BadCarry | TooLarge {
+    fails UnknownLoss | UnknownExpense | BadCarry | TooLarge {
   spec income = filing.income.cents()
   spec allowed = tables.allowances.values().sum(each => allowances.cents_left(each, income))
   spec refundable =
@@ -176,14 +186,19 @@ pub fn prepare(tables: Tables, filing: Filing, force: Method? = none) -> Workshe
   }
 
   total_income = filing.income.total()
-  allowance_lines = allowances.allow(tables.allowances, total_income)
+  offset = losses.set_against(filing.income, tables.losses, filing.losses, filing.losses_carried_in)
+  income_after_losses = total_income - offset.taken.total()
+
+  allowance_lines = allowances.allow(tables.allowances, income_after_losses)
   total_allowances = money.sum(allowance_lines.map(line => line.allowed))
-  expenses = itemizing.itemize(filing.expenses, tables.itemized_deductions, total_income)
+  expenses = itemizing.itemize(filing.expenses, tables.itemized_deductions, income_after_losses)
   total_expenses = money.sum(expenses.map(line => line.allowed))
 
-  standard =
-    methods.assess(filing.income, tables.brackets, tables.standard_deduction, total_allowances)
-  itemized = methods.assess(filing.income, tables.brackets, total_expenses, total_allowances)
+  standard = methods.assess(
+    filing.income, tables.brackets, tables.standard_deduction, total_allowances, offset.taken,
+  )
+  itemized =
+    methods.assess(filing.income, tables.brackets, total_expenses, total_allowances, offset.taken)
   method = methods.choose(standard.tax, itemized.tax, force)
   tax = match method {
     :standard => standard.tax
@@ -193,9 +208,11 @@ pub fn prepare(tables: Tables, filing: Filing, force: Method? = none) -> Workshe
   credit_lines = credits.use_in_order(tables.credits, filing.carried_in, tax)
   prove settling.cents_paid_out(credit_lines)
     <= tables.credits.sum(credit => credits.cents_available(credit, filing.carried_in))
-  settlement = settling.settle(credit_lines, tax, filing.paid)
+  settlement = settling.settle(credit_lines, tax, filing.paid, offset.lines)
   Worksheet {
     total_income,
+    losses: offset.lines,
+    income_after_losses,
     allowances: allowance_lines,
     total_allowances,
     expenses,

@@ -78,3 +78,90 @@ test "one year's unused credit pays the next year's tax" {
   expect second.owed == 7_000 - 3_000 - 2_000 - 500
   expect second.carry_forward.is_empty()
 }
+
+const loss_tables = Tables {
+  brackets: Schedules {
+    ordinary: [Bracket { from: 0, percent: 10 }, Bracket { from: 40_000, percent: 20 }],
+    gains: [Bracket { from: 0, percent: 0 }, Bracket { from: 50_000, percent: 15 }],
+  },
+  standard_deduction: 10_000,
+  itemized_deductions: Map.of_pairs([
+    ("medical", Deduction { floor_percent: 5 }),
+    ("charity", Deduction {}),
+  ]),
+  losses: [
+    Loss { name: "shares", against: :gains, limit: 3_000 },
+    Loss { name: "business", against: :other },
+    Loss { name: "rental", against: :other, limit: 0 },
+  ],
+}
+
+fn amounts(pairs: [(Text, Money)]) -> Map<Text, Money> { Map.of(pairs, pair => pair) }
+
+fn taken_by_kind(sheet: Worksheet) -> List<Money> {
+  sheet.assessment(sheet.method).layers.map(layer => layer.losses)
+}
+
+test "a loss takes its own kind and then its limit, and the next year uses the rest" {
+  first = prepare(loss_tables, Filing {
+    income: Income { wages: 60_000, gains: 4_000 },
+    losses: amounts([("shares", 10_000)]),
+  })
+
+  expect taken_by_kind(first) == [3_000, 0, 0, 0, 4_000]
+  expect (first.total_income, first.income_after_losses) == (64_000, 57_000)
+  expect (first.method, first.standard.taxable, first.tax) == (:standard, 47_000, 5_400)
+  expect first.settlement.loss_carry_forward == amounts([("shares", 3_000)])
+
+  second = prepare(loss_tables, Filing {
+    income: Income { wages: 55_000, gains: 12_000 },
+    losses: amounts([("shares", 500)]),
+    losses_carried_in: first.settlement.loss_carry_forward,
+  })
+
+  expect taken_by_kind(second) == [0, 0, 0, 0, 3_500]
+  expect second.standard.layers.map(layer => layer.to) == [45_000, 45_000, 45_000, 45_000, 53_500]
+  expect (second.method, second.tax) == (:standard, 5_525)
+  expect second.settlement.loss_carry_forward.is_empty()
+}
+
+test "a loss that's listed later still has the first call on its own kind" {
+  sheet = prepare(loss_tables, Filing {
+    income: Income { wages: 2_000, other: 5_000, interest: 30_000 },
+    losses: amounts([("shares", 8_000), ("rental", 9_000)]),
+  })
+
+  expect sheet.losses.map(line => (line.against_own, line.against_other))
+    == [(0, 3_000), (0, 0), (5_000, 0)]
+  expect taken_by_kind(sheet) == [2_000, 5_000, 1_000, 0, 0]
+  expect (sheet.method, sheet.income_after_losses, sheet.tax) == (:standard, 29_000, 1_900)
+  expect sheet.settlement.loss_carry_forward == amounts([("shares", 5_000), ("rental", 4_000)])
+}
+
+test "income after losses withdraws allowances and sets floors" {
+  personal = Allowance { amount: 4_000, withdrawal: Withdrawal { above: 80_000, percent: 50 } }
+  sheet = prepare(
+    Tables { ..loss_tables, allowances: Map.of_pairs([("personal", personal)]) },
+    Filing {
+      income: Income { wages: 90_000 },
+      expenses: amounts([("medical", 16_200)]),
+      losses: amounts([("business", 6_000)]),
+    },
+  )
+
+  expect (sheet.income_after_losses, sheet.total_allowances) == (84_000, 2_000)
+  expect sheet.itemized.deduction == 12_000
+  expect (sheet.standard.tax, sheet.itemized.tax, sheet.method) == (10_400, 10_000, :itemized)
+  expect sheet.settlement.loss_carry_forward.is_empty()
+}
+
+test "what a loss took from its own kind isn't given back" {
+  sheet = prepare(loss_tables, Filing {
+    income: Income { gains: 6_000 },
+    losses: amounts([("shares", 7_000.01)]),
+  })
+
+  expect (sheet.losses[0].against_own, sheet.losses[0].given_back) == (6_000, 0)
+  expect (sheet.method, sheet.income_after_losses, sheet.tax) == (:standard, 0, 0)
+  expect sheet.settlement.loss_carry_forward == amounts([("shares", 1_000.01)])
+}

@@ -1,5 +1,7 @@
 {
   "total_income": 88250.50,
+  "losses": [],
+  "income_after_losses": 88250.50,
   "allowances": [
     {
       "name": "personal",
@@ -231,6 +233,7 @@
     "refund": 3500.00,
     "carry_forward": {
       "solar": 839.19
-    }
+    },
+    "loss_carry_forward": {}
   }
 }

@@ -112,6 +112,8 @@ fn model(tables: Tables, filing: Filing, force: Method?) -> Worksheet {
   (credit_lines, settlement) = credited(tables, filing, due)
   Worksheet {
     total_income,
+    losses: [],
+    income_after_losses: total_income,
     allowances: allowance_lines,
     total_allowances: allowed,
     expenses,

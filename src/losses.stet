@@ -85,3 +85,14 @@ pub fn set_against(
 
   Offset { lines, taken }
 }
+
+// An entry of zero would get next year's filing refused, once a loss that's used up is dropped from
+// the tables.
+pub fn carry_forward(lines: [LossLine]) -> Map<Text, Money> {
+  var carried = Map<Text, Money>()
+  for line in lines {
+    if line.carried > 0 { carried[line.name] = line.carried }
+  }
+
+  carried
+}

@@ -1,6 +1,7 @@
 // Turns the tax, the credits and what's been paid into the amount that's owed or refunded.
 
 import ./credits { Credit, CreditLine }
+import ./losses { LossLine }
 import ./money { Money }
 
 pub data Settlement {
@@ -9,7 +10,8 @@ pub data Settlement {
   paid: Money,
   owed: Money,
   refund: Money,
-  carry_forward: Map<Text, Money>,  // This is next year's `carried_in`.
+  carry_forward: Map<Text, Money>,               // This is next year's `carried_in`.
+  loss_carry_forward: Map<Text, Money> = Map(),  // This is next year's `losses_carried_in`.
 }
 
 pub spec fn cents_paid_out(lines: [CreditLine]) -> Int {
@@ -43,7 +45,12 @@ pub spec fn is_carried(carried: Map<Text, Money>, lines: [CreditLine]) -> Bool {
     }
 }
 
-pub fn settle(lines: [CreditLine], tax: Money, paid: Money) -> Settlement {
+pub fn settle(
+  lines: [CreditLine],
+  tax: Money,
+  paid: Money,
+  loss_lines: [LossLine] = [],
+) -> Settlement {
   proved require credits.cents_used(lines) <= tax.units
   proved require every j in 0..lines.size {
     every i in 0..j { lines[i].name != lines[j].name }
@@ -73,6 +80,7 @@ pub fn settle(lines: [CreditLine], tax: Money, paid: Money) -> Settlement {
     owed: money.excess(tax_after_credits, covered),
     refund: money.excess(covered, tax_after_credits),
     carry_forward,
+    loss_carry_forward: losses.carry_forward(loss_lines),
   }
 }
 

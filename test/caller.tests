@@ -3,8 +3,9 @@
 
 import tax {
   Allowance, AllowanceLine, Amount, Assessment, BadCarry, Bracket, Credit, CreditKind, CreditLine,
-  Credits, Deduction, ExpenseLine, Filing, Income, IncomeKind, Layer, Method, Money, Percent, Rate,
-  Schedule, Schedules, Settlement, Slice, Tables, TooLarge, UnknownExpense, Withdrawal, Worksheet,
+  Credits, Deduction, ExpenseLine, Filing, Income, IncomeKind, Layer, Loss, LossLine, Losses,
+  Method, Money, Percent, Rate, Schedule, Schedules, Settlement, Slice, Tables, TooLarge,
+  UnknownExpense, UnknownLoss, Withdrawal, Worksheet,
 }
 import tax/report
 
@@ -50,6 +51,28 @@ test "a caller can give every input, and take every part of the worksheet" {
   expect report.text(sheet).ends_with("  solar                10.00\n")
 }
 
+test "a caller can give losses, and take their lines" {
+  listed: Losses = [Loss { name: "shares", against: IncomeKind.gains, limit: 2 }]
+  filing = Filing {
+    income: Income { wages: 1_000, gains: 1 },
+    losses: five_of("shares"),
+    losses_carried_in: five_of("shares"),
+  }
+
+  sheet = tax.prepare(Tables { ..tables, losses: listed }, filing)
+  expect sheet.losses == [
+    LossLine {
+      name: "shares",
+      available: 10,
+      against_own: 1,
+      against_other: 2,
+      given_back: 0,
+      carried: 7,
+    },
+  ]
+  expect sheet.settlement.loss_carry_forward == Map.of_pairs([("shares", Money(7))])
+}
+
 test "a caller can check values from outside without a panic" {
   expect Money.of(Amount.units(-1)) is none
   expect Percent.of(Rate.units(1_000_001)) is none
@@ -67,6 +90,11 @@ test "a caller can tell the refusals apart" {
     income: Income {},
     carried_in: five_of("wind"),
   }) fails BadCarry.unknown("wind")
+
+  expect tax.prepare(tables, Filing {
+    income: Income {},
+    losses: five_of("farm"),
+  }) fails UnknownLoss { name: "farm" }
 
   most = Amount.units(Int.max_value())
   expect tax.prepare(tables, Filing { income: Income { wages: most, gains: 1 } }) fails TooLarge {}

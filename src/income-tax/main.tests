@@ -165,11 +165,11 @@ test "--help prints the usage" with scenarios {
   })
 }
 
-// Cuts the object out of what --json prints, byte for byte, as a user would. It's the last field.
+// Cuts the object out of what --json prints, byte for byte, as a user would.
 fn printed_carry_forward(arguments: Str) -> Text {
   printed = run_command("{arguments} --json").stdout
   rest = printed.cut_text(`"carry_forward": `).1 else panic("no carry_forward was printed")
-  rest.trim_suffix("\n  }\n}\n")
+  rest.cut_text(",\n    \"loss_carry_forward\": ").0
 }
 
 fn write_filing(wages: Str, carried_in: Str) {
