@@ -199,19 +199,25 @@ pub fn prepare(tables: Tables, filing: Filing, force: Method? = none) -> Workshe
   )
   itemized =
     methods.assess(filing.income, tables.brackets, total_expenses, total_allowances, offset.taken)
-  method = methods.choose(standard.tax, itemized.tax, force)
-  tax = match method {
-    :standard => standard.tax
-    :itemized => itemized.tax
+  standard_given_back =
+    losses.reclaimable(offset.lines, standard.excess(total_allowances, income_after_losses))
+  itemized_given_back =
+    losses.reclaimable(offset.lines, itemized.excess(total_allowances, income_after_losses))
+  method =
+    methods.choose(standard.tax, itemized.tax, force, standard_given_back, itemized_given_back)
+  (tax, given_back) = match method {
+    :standard => (standard.tax, standard_given_back)
+    :itemized => (itemized.tax, itemized_given_back)
   }
 
+  loss_lines = losses.give_back(offset.lines, given_back)
   credit_lines = credits.use_in_order(tables.credits, filing.carried_in, tax)
   prove settling.cents_paid_out(credit_lines)
     <= tables.credits.sum(credit => credits.cents_available(credit, filing.carried_in))
-  settlement = settling.settle(credit_lines, tax, filing.paid, offset.lines)
+  settlement = settling.settle(credit_lines, tax, filing.paid, loss_lines)
   Worksheet {
     total_income,
-    losses: offset.lines,
+    losses: loss_lines,
     income_after_losses,
     allowances: allowance_lines,
     total_allowances,

@@ -155,6 +155,38 @@ test "income after losses withdraws allowances and sets floors" {
   expect sheet.settlement.loss_carry_forward.is_empty()
 }
 
+test "a loss isn't wasted on income that the deduction covers" {
+  sheet = prepare(loss_tables, Filing {
+    income: Income { wages: 12_000 },
+    losses: amounts([("shares", 5_000), ("business", 1_500)]),
+  })
+
+  expect sheet.losses.map(line => (line.against_other, line.given_back))
+    == [(3_000, 1_000), (1_500, 1_500), (0, 0)]
+  expect (sheet.method, sheet.income_after_losses, sheet.tax) == (:standard, 7_500, 0)
+  expect sheet.settlement.loss_carry_forward == amounts([("shares", 3_000), ("business", 1_500)])
+}
+
+test "in a tie, the method that carries more loss wins, and then the standard deduction" {
+  facts = Filing {
+    income: Income { wages: 12_000 },
+    expenses: amounts([("charity", 11_500)]),
+    losses: amounts([("shares", 5_000)]),
+  }
+
+  free = prepare(loss_tables, facts)
+  expect (free.income_after_losses, free.standard.tax, free.itemized.tax) == (9_000, 0, 0)
+  expect (free.method, free.losses[0].given_back, free.losses[0].carried)
+    == (:itemized, 2_500, 4_500)
+
+  forced = prepare(loss_tables, facts, force: :standard)
+  expect (forced.losses[0].given_back, forced.losses[0].carried) == (1_000, 3_000)
+
+  poorer = Filing { ..facts, income: Income { wages: 8_000 } }
+  expect prepare(loss_tables, poorer, each(Method.all)).losses[0].carried == 5_000
+  expect prepare(loss_tables, poorer).method == :standard
+}
+
 test "what a loss took from its own kind isn't given back" {
   sheet = prepare(loss_tables, Filing {
     income: Income { gains: 6_000 },

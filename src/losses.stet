@@ -86,6 +86,23 @@ pub fn set_against(
   Offset { lines, taken }
 }
 
+// How much of an `excess` of deductions over income the losses can get back, in all.
+pub fn reclaimable(lines: [LossLine], excess: Money) -> Money {
+  min(excess, lines.sum(line => line.against_other))
+}
+
+// The last listed gets it first, and each gets at most what it took from other kinds.
+pub fn give_back(take lines: List<LossLine>, amount: Money) -> List<LossLine> {
+  var rest = amount
+  for edit line in reverse lines {
+    line.given_back = min(rest, line.against_other)
+    line.carried += line.given_back
+    rest -= line.given_back
+  }
+
+  lines
+}
+
 // An entry of zero would get next year's filing refused, once a loss that's used up is dropped from
 // the tables.
 pub fn carry_forward(lines: [LossLine]) -> Map<Text, Money> {

@@ -40,6 +40,14 @@ test "this year's loss and what's carried in share one limit" {
   expect (line.available, line.against_own, line.against_other, line.carried) == (40, 5, 30, 5)
 }
 
+test "the last listed is given back first, and only what it took from other kinds" {
+  filed = amounts([("shares", 50), ("business", 20), ("rental", 9)])
+  lines = set_against(Income { wages: 100, gains: 5 }, losses, filed, Map()).lines
+  expect (reclaimable(lines, 49.99), reclaimable(lines, 50.01)) == (49.99, 50)
+  expect give_back(lines, 20.01).map(line => line.given_back) == [0.01, 20, 0]
+  expect parts(give_back(lines, 50)) == [(5, 30, 45), (0, 20, 20), (0, 0, 9)]
+}
+
 test "a loss that isn't listed is refused, even at zero" {
   farm = amounts([("farm", each(Money(0), Money(1)))])
   expect set_against(Income {}, losses, farm, Map()) fails UnknownLoss { name: "farm" }

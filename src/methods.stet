@@ -54,8 +54,22 @@ pub fn assess(
   Assessment { deduction, taxable, tax: stacking.tax_on(layers), layers }
 }
 
+// How far the deduction and the allowances go past the income that they come off.
+pub fn Assessment.excess(self, allowances: Money, income_after_losses: Money) -> Money {
+  money.excess(@deduction + allowances, income_after_losses)
+}
+
 // This compares taxes and not deductions. A larger deduction slides investment income down, and the
-// tables may have a higher rate there. A tie goes to the method that needs no receipts.
-pub fn choose(standard_tax: Money, itemized_tax: Money, forced: Method?) -> Method {
-  forced else if itemized_tax < standard_tax { :itemized } else { :standard }
+// tables may have a higher rate there. A tie goes to the method that gives more back to the losses,
+// and so carries more, and then to the one that needs no receipts.
+pub fn choose(
+  standard_tax: Money,
+  itemized_tax: Money,
+  forced: Method?,
+  standard_given_back: Money = 0,
+  itemized_given_back: Money = 0,
+) -> Method {
+  is_itemized_better = itemized_tax < standard_tax
+    or (itemized_tax == standard_tax and itemized_given_back > standard_given_back)
+  forced else if is_itemized_better { :itemized } else { :standard }
 }

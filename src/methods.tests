@@ -20,6 +20,13 @@ test "the lower tax wins, and a tie goes to the standard deduction" {
   expect choose(standard_tax: 10, itemized_tax: 10.01, forced: none) == :standard
 }
 
+test "giving more back to the losses breaks a tie, and only a tie" {
+  expect choose(10, 10, none, standard_given_back: 5, itemized_given_back: 5.01) == :itemized
+  expect choose(10, 10, none, standard_given_back: 5, itemized_given_back: each(0, 5)) == :standard
+  expect choose(10, 10.01, none, standard_given_back: 0, itemized_given_back: 99) == :standard
+  expect choose(10, 9.99, none, standard_given_back: 99, itemized_given_back: 0) == :itemized
+}
+
 test "a forced method wins whatever it costs" {
   expect choose(standard_tax: 10, itemized_tax: each(0, 10, 99), forced: :standard) == :standard
   expect choose(standard_tax: 10, itemized_tax: each(0, 10, 99), forced: :itemized) == :itemized
