@@ -12,13 +12,15 @@ type Row = List<Text>
 pub fn text(sheet: Worksheet) -> Text {
   sections = [
     income_rows(sheet),
+    loss_rows(sheet),
     allowance_rows(sheet),
     expense_rows(sheet),
     method_rows(sheet),
     bracket_rows(sheet),
     credit_rows(sheet),
     settlement_rows(sheet),
-    carry_rows(sheet),
+    credit_carry_rows(sheet),
+    carry_rows("Losses to carry into next year", sheet.settlement.loss_carry_forward),
   ]
   sections.filter(rows => rows.size > 1).map(rows => columns(rows)).join("\n")
 }
@@ -33,18 +35,41 @@ fn row(label: Str, amounts: [Money]) -> Row {
   ["  {label}"] + amounts.map(amount => amount.text().with_commas())
 }
 
+fn income_row(label: Str, amount: Money, after_losses: Money, taxable: Money) -> Row {
+  row(label, [amount, amount - after_losses, after_losses, after_losses - taxable, taxable])
+}
+
 fn income_rows(sheet: Worksheet) -> List<Row> {
-  var rows: List<Row> = [["Income", "Amount", "Deducted", "Taxable"]]
+  var rows: List<Row> = [["Income", "Amount", "Losses", "After losses", "Deducted", "Taxable"]]
   assessment = sheet.assessment(sheet.method)
   for layer in assessment.layers {
     taxable = layer.to - layer.from
     if layer.income > 0 {
-      rows.push(row(layer.kind.name, [layer.income, layer.income - taxable, taxable]))
+      rows.push(income_row(layer.kind.name, layer.income, layer.income - layer.losses, taxable))
     }
   }
 
-  total = sheet.total_income
-  rows + [row("total", [total, total - assessment.taxable, assessment.taxable])]
+  rows.push(income_row("total", sheet.total_income, sheet.income_after_losses, assessment.taxable))
+
+  // The two columns about losses are left out if the tables list none.
+  if sheet.losses.is_empty() {
+    for edit cells in rows { cells.remove_range(2, 4) }
+  }
+
+  rows
+}
+
+fn loss_rows(sheet: Worksheet) -> List<Row> {
+  heading: Row = ["Losses", "Available", "Against own", "Against other", "Given back", "Carried"]
+  [heading] + sheet.losses.map(line => {
+    row(line.name, [
+      line.available,
+      line.against_own,
+      line.against_other,
+      line.given_back,
+      line.carried,
+    ])
+  })
 }
 
 fn allowance_rows(sheet: Worksheet) -> List<Row> {
@@ -117,7 +142,18 @@ fn settlement_rows(sheet: Worksheet) -> List<Row> {
   ]
 }
 
-fn carry_rows(sheet: Worksheet) -> List<Row> {
-  heading: Row = ["Carry into next year", "Amount"]
-  [heading] + sheet.settlement.carry_forward.map((name, amount) => row(name, [amount]))
+// A loss and a credit may share a name, so where there are losses the heading says which these are.
+fn credit_carry_rows(sheet: Worksheet) -> List<Row> {
+  title = if sheet.losses.is_empty() {
+    "Carry into next year"
+  } else {
+    "Credits to carry into next year"
+  }
+
+  carry_rows(title, sheet.settlement.carry_forward)
+}
+
+fn carry_rows(title: Str, carried: Map<Text, Money>) -> List<Row> {
+  heading: Row = [title, "Amount"]
+  [heading] + carried.map((name, amount) => row(name, [amount]))
 }

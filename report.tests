@@ -1,4 +1,4 @@
-import ./tax { Bracket, Credit, Filing, Income, Percent, Schedules, Tables }
+import ./tax { Bracket, Credit, Filing, Income, Loss, Money, Percent, Schedules, Tables }
 
 const flat = Tables {
   brackets: Schedules { ordinary: [Bracket { from: 0, percent: 12.5 }] },
@@ -25,6 +25,54 @@ test "a forced method is marked, and empty sections are left out" {
       credits paid out    0.00
       already paid       25.00
       owed              100.00
+
+    """
+}
+
+test "losses are shown, and are carried apart from a credit of the same name" {
+  tables = Tables {
+    ..flat,
+    credits: [Credit { name: "farm", kind: :nonrefundable, amount: 7 }],
+    losses: [
+      Loss { name: "farm", against: :other, limit: 80 },
+      Loss { name: "shares", against: :gains },
+    ],
+  }
+
+  filing = Filing {
+    income: Income { wages: 150, other: 20 },
+    losses: Map.of_pairs([("farm", Money(1_000))]),
+  }
+
+  expect text(tax.prepare(tables, filing)) == """
+    Income   Amount  Losses  After losses  Deducted  Taxable
+      wages  150.00   80.00         70.00     70.00     0.00
+      other   20.00   20.00          0.00      0.00     0.00
+      total  170.00  100.00         70.00     70.00     0.00
+
+    Losses    Available  Against own  Against other  Given back  Carried
+      farm     1,000.00        20.00          80.00       30.00   930.00
+      shares       0.00         0.00           0.00        0.00     0.00
+
+    Method      Deduction  Allowances  Taxable   Tax
+      standard     100.00        0.00     0.00  0.00  chosen
+      itemized       0.00        0.00    70.00  8.75
+
+    Credits  Available  Used  Unused
+      farm        7.00  0.00    7.00  carried
+
+    Result              Amount
+      tax                 0.00
+      credits used        0.00
+      credits paid out    0.00
+      already paid        0.00
+      owed                0.00
+
+    Credits to carry into next year  Amount
+      farm                             7.00
+
+    Losses to carry into next year  Amount
+      farm                          930.00
 
     """
 }
