@@ -5,9 +5,10 @@ import ./allowances { Allowance, Withdrawal }
 import ./brackets { Bracket, Schedule }
 import ./credits { Credit, Credits }
 import ./itemizing { Deduction }
+import ./losses { Loss }
 import ./methods { Method }
 import ./money { Amount, Money, Percent, Rate }
-import ./stacking { Income, Schedules }
+import ./stacking { Income, Kind, Schedules }
 import ../tax { Filing, Tables }
 
 pub type Cents = Int where 0 <= it <= 300
@@ -31,6 +32,7 @@ pub data Case {
   expenses: [CaseExpense?; 3],
   allowances: [CaseAllowance?; 2],
   credits: [CaseCredit?; 4],
+  losses: [CaseLoss?; 4],
   paid: Cents,
   force: Method?,
 }
@@ -38,6 +40,7 @@ pub data Case {
 pub data CaseExpense { spent: Cents, floor: CasePercent, cap: Cents? }
 pub data CaseAllowance { amount: Cents, above: Cents, percent: CasePercent }
 pub data CaseCredit { kind: credits.Kind, amount: Cents, carried_in: Cents }
+pub data CaseLoss { against: Kind, limit: Cents?, amount: Cents?, carried_in: Cents? }
 
 // No figure on a case's worksheet is above 1,500 units, which fits in a Money even for the largest.
 pub type Unit = Int where 1 <= it <= 6_000_000_000_000_000
@@ -113,6 +116,16 @@ pub fn inputs(case: Case, unit: Unit = 1) -> (Tables, Filing) {
 
     if credit.kind != :refundable {
       filing.carried_in[names[at]] = money_of(credit.carried_in, unit)
+    }
+  }
+
+  for at, listed in case.losses {
+    loss = listed else continue
+    limit = loss.limit.map(it => money_of(it, unit))
+    tables.losses.push(Loss { name: names[at], against: loss.against, limit })
+    if loss.amount is some(cents) { filing.losses[names[at]] = money_of(cents, unit) }
+    if loss.carried_in is some(cents) {
+      filing.losses_carried_in[names[at]] = money_of(cents, unit)
     }
   }
 

@@ -6,6 +6,7 @@ import ./brackets { Bracket, Slice }
 import ./cases { Case, Unit }
 import ./credits { CreditLine }
 import ./itemizing { ExpenseLine }
+import ./losses { LossLine }
 import ./methods { Assessment, Method }
 import ./money { Amount, Money, Percent }
 import ./settling { Settlement }
@@ -37,7 +38,67 @@ fn slices(schedule: [Bracket], bottom: Money, top: Money) -> List<Slice> {
   found
 }
 
-fn assessment(tables: Tables, filing: Filing, deduction: Money, allowed: Money) -> Assessment {
+// Each loss's line before any giving back, and what's left of each kind, from the bottom up.
+fn netted(tables: Tables, filing: Filing) -> (List<LossLine>, List<Money>) {
+  income = filing.income
+  var left: List<Money> = [
+    income.wages,
+    income.other,
+    income.interest,
+    income.dividends,
+    income.gains,
+  ]
+  var rests = List<(Money, Money)>()
+  for loss in tables.losses {
+    available =
+      (filing.losses.get(loss.name) else 0) + (filing.losses_carried_in.get(loss.name) else 0)
+    own = left[Int(loss.against)]
+    left[Int(loss.against)] = positive(own - available)
+    rests.push((available, positive(available - own)))
+  }
+
+  var lines = List<LossLine>()
+  for at, (available, rest) in rests {
+    var against_other: Money = 0
+    for kind, edit amount in left {
+      if kind == Int(tables.losses[at].against) { continue }
+      taken = min(amount, min(rest, tables.losses[at].limit else rest) - against_other)
+      amount -= taken
+      against_other += taken
+    }
+
+    lines.push(LossLine {
+      name: tables.losses[at].name,
+      available,
+      against_own: available - rest,
+      against_other,
+      given_back: 0,
+      carried: rest - against_other,
+    })
+  }
+
+  (lines, left)
+}
+
+// Each loss gets what those after it leave of the excess.
+fn with_given_back(lines: [LossLine], excess: Amount) -> List<LossLine> {
+  List.filled_by(lines.size, at => {
+    line = lines[at]
+    later = lines[at + 1..].sum(each => each.against_other)
+    given_back = min(line.against_other, positive(positive(excess) - later))
+    LossLine { ..line, given_back, carried: line.carried + given_back }
+  })
+}
+
+fn carried_in_all(lines: [LossLine]) -> i128 { lines.sum(line => i128(line.carried.units)) }
+
+fn assessment(
+  tables: Tables,
+  filing: Filing,
+  left: [Money],
+  deduction: Money,
+  allowed: Money,
+) -> Assessment {
   ordinary = tables.brackets.ordinary
   stack = [
     (Kind.wages, filing.income.wages, ordinary),
@@ -48,19 +109,31 @@ fn assessment(tables: Tables, filing: Filing, deduction: Money, allowed: Money) 
   ]
 
   var layers = List<Layer>(), to_deduct = deduction + allowed, top: Money = 0
-  for (kind, income, schedule) in stack {
-    deducted = min(income, to_deduct)
+  for at, (kind, income, schedule) in stack {
+    deducted = min(left[at], to_deduct)
     to_deduct -= deducted
     from = top
-    top += income - deducted
-    layers.push(Layer { kind, income, from, to: top, slices: slices(schedule, from, top) })
+    top += left[at] - deducted
+    layers.push(Layer {
+      kind,
+      income,
+      losses: income - left[at],
+      from,
+      to: top,
+      slices: slices(schedule, from, top),
+    })
   }
 
   due = layers.flat_map(layer => layer.slices).sum(slice => slice.tax)
   Assessment { deduction, taxable: top, layers, tax: due }
 }
 
-fn credited(tables: Tables, filing: Filing, due: Money) -> (List<CreditLine>, Settlement) {
+fn credited(
+  tables: Tables,
+  filing: Filing,
+  due: Money,
+  loss_lines: [LossLine],
+) -> (List<CreditLine>, Settlement) {
   var lines = List<CreditLine>(), carry_forward = Map<Text, Money>()
   var left = due, paid_out: Money = 0
   for credit in tables.credits {
@@ -80,6 +153,10 @@ fn credited(tables: Tables, filing: Filing, due: Money) -> (List<CreditLine>, Se
     owed: positive(left - paid_out - filing.paid),
     refund: positive(paid_out + filing.paid - left),
     carry_forward,
+    loss_carry_forward: Map.of(
+      loss_lines.filter(line => line.carried != 0),
+      line => (line.name, line.carried),
+    ),
   }
 
   (lines, settlement)
@@ -88,9 +165,11 @@ fn credited(tables: Tables, filing: Filing, due: Money) -> (List<CreditLine>, Se
 fn model(tables: Tables, filing: Filing, force: Method?) -> Worksheet {
   income = filing.income
   total_income = income.wages + income.other + income.interest + income.dividends + income.gains
+  (netted_lines, left) = netted(tables, filing)
+  after_losses = left.sum()
   allowance_lines = tables.allowances.map((name, allowance) => {
     withdrawn =
-      allowance.withdrawal.map(rule => part(positive(total_income - rule.above), rule.percent))
+      allowance.withdrawal.map(rule => part(positive(after_losses - rule.above), rule.percent))
     AllowanceLine {
       name,
       amount: allowance.amount,
@@ -100,20 +179,25 @@ fn model(tables: Tables, filing: Filing, force: Method?) -> Worksheet {
 
   expenses = filing.expenses.map((name, spent) => {
     rule = tables.itemized_deductions.get(name) else panic("every drawn expense has a rule")
-    over_floor = positive(spent - part(total_income, rule.floor_percent))
+    over_floor = positive(spent - part(after_losses, rule.floor_percent))
     ExpenseLine { name, spent, allowed: min(over_floor, rule.cap else spent) }
   })
 
   allowed = allowance_lines.sum(line => line.allowed)
-  standard = assessment(tables, filing, tables.standard_deduction, allowed)
-  itemized = assessment(tables, filing, expenses.sum(line => line.allowed), allowed)
-  method: Method = force else if standard.tax <= itemized.tax { :standard } else { :itemized }
+  standard = assessment(tables, filing, left, tables.standard_deduction, allowed)
+  itemized = assessment(tables, filing, left, expenses.sum(line => line.allowed), allowed)
+  standard_lines = with_given_back(netted_lines, standard.deduction + allowed - after_losses)
+  itemized_lines = with_given_back(netted_lines, itemized.deduction + allowed - after_losses)
+  is_standard_best =
+    (standard.tax, carried_in_all(itemized_lines)) <= (itemized.tax, carried_in_all(standard_lines))
+  method: Method = force else if is_standard_best { :standard } else { :itemized }
+  loss_lines = if method == :standard { standard_lines } else { itemized_lines }
   due = if method == :standard { standard.tax } else { itemized.tax }
-  (credit_lines, settlement) = credited(tables, filing, due)
+  (credit_lines, settlement) = credited(tables, filing, due, loss_lines)
   Worksheet {
     total_income,
-    losses: [],
-    income_after_losses: total_income,
+    losses: loss_lines,
+    income_after_losses: after_losses,
     allowances: allowance_lines,
     total_allowances: allowed,
     expenses,

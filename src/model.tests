@@ -5,7 +5,17 @@ import ./cases { Case, CasePercent, Steps }
 import ./methods { Method }
 import ../tax
 
-data Answer { method: Method, tax: Int, balance: Int, carried: List<(Text, Int)> }
+data Answer {
+  method: Method,
+  tax: Int,
+  balance: Int,
+  carried: List<(Text, Int)>,
+  losses_carried: List<(Text, Int)>,
+}
+
+// The cents that are left of each kind of income and of each loss. `takers` has the position of the
+// loss that took each cent under the second rule, in the order that they were taken.
+data Netted { income: [Int; 5], unused: [Int; 4], takers: List<Int> }
 
 fn rounded(cents: Int, percent: CasePercent) -> Int {
   (cents * percent.millionths() + 500_000) / 1_000_000
@@ -21,9 +31,46 @@ fn bracket_of(steps: Steps, position: Int) -> Int {
   steps.size - 1
 }
 
-fn model_tax(case: Case, deducted: Int) -> Int {
+fn net(case: Case) -> Netted {
+  var income = [0; 5], unused = [0; 4], takers = List<Int>()
+  for kind, cents in case.income { income[kind] = cents }
+  for at, listed in case.losses {
+    loss = listed else continue
+    unused[at] = (loss.amount else 0) + (loss.carried_in else 0)
+    while unused[at] > 0 and income[Int(loss.against)] > 0 {
+      unused[at] -= 1
+      income[Int(loss.against)] -= 1
+    }
+  }
+
+  for at, listed in case.losses {
+    loss = listed else continue
+    var taken = 0
+    while unused[at] > 0 and loss.limit != taken {
+      lowest = income.find_where(cents => cents > 0) else break
+      income[lowest] -= 1
+      unused[at] -= 1
+      taken += 1
+      takers.push(at)
+    }
+  }
+
+  Netted { income, unused, takers }
+}
+
+// Each cent that's deducted beyond the income undoes the latest of the second rule's takings.
+fn losses_left(take netted: Netted, deducted: Int) -> [Int; 4] {
+  for _ in netted.income.sum()..deducted {
+    taker = netted.takers.pop() else break
+    netted.unused[taker] += 1
+  }
+
+  netted.unused
+}
+
+fn model_tax(case: Case, income: [Int], deducted: Int) -> Int {
   var to_deduct = deducted, position = 0, total = 0
-  for kind, cents in case.income {
+  for kind, cents in income {
     steps = if kind < 2 { case.ordinary } else { case.investment[kind - 2] else case.ordinary }
     var in_bracket = [0; 4]
     for _ in 0..cents {
@@ -42,7 +89,8 @@ fn model_tax(case: Case, deducted: Int) -> Int {
 }
 
 fn model(case: Case) -> Answer {
-  income = case.income.sum()
+  netted = net(case)
+  income = netted.income.sum()
   allowed = case.allowances.filter_map(it => it).sum(allowance => {
     max(0, allowance.amount - rounded(max(0, income - allowance.above), allowance.percent))
   })
@@ -51,9 +99,12 @@ fn model(case: Case) -> Answer {
     min(max(0, expense.spent - rounded(income, expense.floor)), expense.cap else expense.spent)
   })
 
-  standard_tax = model_tax(case, case.standard + allowed)
-  itemized_tax = model_tax(case, itemized + allowed)
-  method: Method = case.force else if standard_tax <= itemized_tax { :standard } else { :itemized }
+  standard_tax = model_tax(case, netted.income, case.standard + allowed)
+  itemized_tax = model_tax(case, netted.income, itemized + allowed)
+  standard_left = losses_left(netted, case.standard + allowed)
+  itemized_left = losses_left(netted, itemized + allowed)
+  is_standard_best = (standard_tax, -standard_left.sum()) <= (itemized_tax, -itemized_left.sum())
+  method: Method = case.force else if is_standard_best { :standard } else { :itemized }
   due = if method == :standard { standard_tax } else { itemized_tax }
 
   var balance = due, carried = List<(Text, Int)>()
@@ -68,7 +119,12 @@ fn model(case: Case) -> Answer {
     if left > 0 and credit.kind == :nonrefundable { carried.push((cases.names[at], left)) }
   }
 
-  Answer { method, tax: due, balance: balance - case.paid, carried }
+  var losses_carried = List<(Text, Int)>()
+  for at, left in if method == :standard { standard_left } else { itemized_left } {
+    if left > 0 { losses_carried.push((cases.names[at], left)) }
+  }
+
+  Answer { method, tax: due, balance: balance - case.paid, carried, losses_carried }
 }
 
 test "prepare agrees with the model" (case: Case) {
@@ -80,5 +136,6 @@ test "prepare agrees with the model" (case: Case) {
     tax: sheet.tax.units,
     balance: settled.owed.units - settled.refund.units,
     carried: settled.carry_forward.map((name, amount) => (name, amount.units)),
+    losses_carried: settled.loss_carry_forward.map((name, amount) => (name, amount.units)),
   }
 }

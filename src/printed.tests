@@ -13,6 +13,8 @@ data Line { label: Text, figures: List<Amount>, rate: Rate? = none, note: Text =
 type Page = Map<Text, List<Line>>
 
 const income = "Income|Amount|Deducted|Taxable"
+const income_with_losses = "Income|Amount|Losses|After losses|Deducted|Taxable"
+const losses = "Losses|Available|Against own|Against other|Given back|Carried"
 const allowances = "Allowances|Full|Withdrawn|Allowed"
 const expenses = "Expenses|Spent|Allowed"
 const methods = "Method|Deduction|Allowances|Taxable|Tax"
@@ -20,6 +22,8 @@ const brackets = "Brackets|From|To|Amount|Rate|Tax"
 const credits = "Credits|Available|Used|Unused"
 const outcome = "Result|Amount"
 const carried = "Carry into next year|Amount"
+const carried_credits = "Credits to carry into next year|Amount"
+const carried_losses = "Losses to carry into next year|Amount"
 
 // Columns are at least two spaces apart.
 fn cells(line: Str) -> List<Text> {
@@ -52,12 +56,30 @@ fn read_page(text: Str) -> List<(Text, List<Line>)> {
 fn expected_page(sheet: Worksheet) -> List<(Text, List<Line>)> {
   used = if sheet.method == :standard { sheet.standard } else { sheet.itemized }
   settled = sheet.settlement
+  has_losses = not sheet.losses.is_empty()
 
   var income_lines = used.layers.filter(layer => layer.income != 0).map(layer => {
-    income_line(layer.kind.name, layer.income, layer.to - layer.from)
+    income_line(
+      layer.kind.name,
+      layer.income,
+      if has_losses { some(layer.losses) } else { none },
+      layer.to - layer.from,
+    )
   })
 
-  income_lines.push(income_line("total", sheet.total_income, used.taxable))
+  lost = if has_losses { some(sheet.total_income - sheet.income_after_losses) } else { none }
+  income_lines.push(income_line("total", sheet.total_income, lost, used.taxable))
+
+  loss_lines = sheet.losses.map(line => {
+    figures: List<Amount> = [
+      line.available,
+      line.against_own,
+      line.against_other,
+      line.given_back,
+      line.carried,
+    ]
+    Line { label: line.name, figures }
+  })
 
   allowance_lines = sheet.allowances.map(line => {
     Line { label: line.name, figures: [line.amount, line.amount - line.allowed, line.allowed] }
@@ -103,20 +125,26 @@ fn expected_page(sheet: Worksheet) -> List<(Text, List<Line>)> {
   ]
 
   sections: List<(Text, List<Line>)> = [
-    (income, income_lines),
+    (if has_losses { income_with_losses } else { income }, income_lines),
+    (losses, loss_lines),
     (allowances, allowance_lines),
     (expenses, expense_lines),
     (methods, method_lines),
     (brackets, bracket_lines),
     (credits, credit_lines),
     (outcome, outcome_lines),
-    (carried, settled.carry_forward.map((name, amount) => single(name, amount))),
+    (
+      if has_losses { carried_credits } else { carried },
+      settled.carry_forward.map((name, amount) => single(name, amount)),
+    ),
+    (carried_losses, settled.loss_carry_forward.map((name, amount) => single(name, amount))),
   ]
   sections.filter(((_, lines)) => not lines.is_empty())
 }
 
-fn income_line(label: Str, amount: Amount, taxable: Amount) -> Line {
-  Line { label, figures: [amount, amount - taxable, taxable] }
+fn income_line(label: Str, amount: Amount, losses_taken: Amount?, taxable: Amount) -> Line {
+  lost = losses_taken else return Line { label, figures: [amount, amount - taxable, taxable] }
+  Line { label, figures: [amount, lost, amount - lost, amount - lost - taxable, taxable] }
 }
 
 fn single(label: Str, figure: Amount) -> Line { Line { label, figures: [figure] } }
@@ -144,15 +172,42 @@ fn marked_method(page: Page) -> Line {
   marked[0]
 }
 
+// The income's last three columns: what losses leave, what's deducted and what's taxable.
+fn income_to_tax(page: Page) -> List<Line> {
+  lines = page.get(income_with_losses) else return lines_under(page, income)
+  lines.map(line => Line { ..line, figures: copy line.figures[2..] })
+}
+
+fn expect_losses_add_up(page: Page) {
+  listed = lines_under(page, losses)
+  for line in listed {
+    [available, own, other, given_back, left] = line.figures else panic("a loss has five figures")
+    expect available - own - other + given_back == left
+  }
+
+  expect lines_under(page, carried_losses)
+    == listed.filter(line => line.figures[4] > 0).map(line => single(line.label, line.figures[4]))
+
+  expect page.has(income_with_losses) == page.has(losses)
+  lines = page.get(income_with_losses) else return
+  total = line_named(lines, "total")
+  kinds = lines.filter(line => line.label != "total")
+  for column in 0..2 { expect column_total(kinds, column) == total.figures[column] }
+  for line in lines { expect line.figures[0] == line.figures[1] + line.figures[2] }
+  expect total.figures[1] == column_total(listed, 1) + column_total(listed, 2)
+
+  method = marked_method(page)
+  excess = max(method.figures[0] + method.figures[1] - total.figures[2], 0)
+  expect column_total(listed, 3) == min(excess, column_total(listed, 2))
+}
+
 fn expect_income_adds_up(page: Page) {
-  total = line_named(lines_under(page, income), "total")
-  kinds = lines_under(page, income).filter(line => line.label != "total")
+  total = line_named(income_to_tax(page), "total")
+  kinds = income_to_tax(page).filter(line => line.label != "total")
   for column in 0..3 { expect column_total(kinds, column) == total.figures[column] }
 
-  for heading in [income, allowances, credits] {
-    for line in lines_under(page, heading) {
-      expect line.figures[0] == line.figures[1] + line.figures[2]
-    }
+  for line in income_to_tax(page) + lines_under(page, allowances) + lines_under(page, credits) {
+    expect line.figures[0] == line.figures[1] + line.figures[2]
   }
 
   tried = lines_under(page, methods)
@@ -177,7 +232,7 @@ fn expect_brackets_add_up(page: Page) {
     expect line.figures[2].mul_div(rate.units, 1_000_000, :half_up) == line.figures[3]
   }
 
-  for kind in lines_under(page, income) {
+  for kind in income_to_tax(page) {
     own = slices.filter(line => kind.label == "total" or line.label == kind.label)
     expect column_total(own, 2) == kind.figures[2]
   }
@@ -195,15 +250,17 @@ fn expect_outcome_adds_up(page: Page) {
 
   balance = due.figures[0] - used.figures[0] - paid_out.figures[0] - paid.figures[0]
   expect last == single(if balance < 0 { "refund" } else { "owed" }, balance.abs())
-  expect lines_under(page, carried) == listed
-    .filter(line => line.note == "carried")
-    .map(line => single(line.label, line.figures[2]))
+  expect lines_under(page, if page.has(losses) { carried_credits } else { carried })
+    == listed
+      .filter(line => line.note == "carried")
+      .map(line => single(line.label, line.figures[2]))
 }
 
 test "the printed figures add up" (case: Case, unit: Unit) {
   for size in cases.sizes(unit) {
     (tables, filing) = cases.inputs(case, size)
     page = Map.of_pairs(read_page(report.text(tax.prepare(tables, filing, case.force))))
+    expect_losses_add_up(page)
     expect_income_adds_up(page)
     expect_brackets_add_up(page)
     expect_outcome_adds_up(page)
