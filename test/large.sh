@@ -51,6 +51,35 @@ expect_line '^  c49999 +2\.00 +2\.00 +0\.00$'
 "$PROGRAM" tables filing --json > out
 expect_line '"c50000": 2\.00'
 
+# The first quarter of these losses use up the gains, and the others take 2 each from wages. That
+# leaves 50,000 of income, so the last quarter are given their 2 back.
+cat > loss_tables <<END
+{
+  "brackets": {"ordinary": [{"from": 0, "percent": 10}]},
+  "standard_deduction": 100000,
+  "losses": [$(repeat '{"name": "l%d", "against": "gains", "limit": 2}')]
+}
+END
+cat > loss_filing <<END
+{
+  "income": {"wages": 200000, "gains": 100000},
+  "losses": {$(repeat '"l%d": 1')},
+  "losses_carried_in": {$(repeat '"l%d": 3')}
+}
+END
+"$PROGRAM" loss_tables loss_filing > out
+expect_line '^  l24999 +4\.00 +4\.00 +0\.00 +0\.00 +0\.00$'
+expect_line '^  l49999 +4\.00 +0\.00 +2\.00 +0\.00 +2\.00$'
+expect_line '^  l75000 +4\.00 +0\.00 +2\.00 +2\.00 +4\.00$'
+"$PROGRAM" loss_tables loss_filing --json > out
+expect_line '"l74999": 2\.00'
+
+# Together these carry more than any one amount can hold.
+most=92233720368547758.07
+echo "{\"income\": {\"wages\": 1}, \"losses\": {\"l0\": $most, \"l1\": $most}}" > loss_filing
+"$PROGRAM" loss_tables loss_filing > out
+[ "$(grep -cE '^  l[01] +92,233,720,368,547,758\.07$' out)" = 2 ]
+
 # The reader leaves partway through, since this worksheet is far larger than a pipe holds.
 { "$PROGRAM" tables filing 2> errors || echo $? > code; } | head -n 1 > out
 [ "$(cat code)" = 2 ]

@@ -237,3 +237,84 @@ test "any name and any amount can be carried" (name: Text) with scenarios {
       == Map.of_pairs([(name, money.max_money)])
   })
 }
+
+const loss_tables: Str = embed "../../example/losses/tables.json"
+const first_year: Str = embed "../../example/losses/year1.json"
+const second_year: Str = embed "../../example/losses/year2.json"
+const first_worksheet: Str = embed "../../example/losses/year1.txt"
+const second_worksheet: Str = embed "../../example/losses/year2.txt"
+
+// Like `printed_carry_forward`. This one is the last field.
+fn printed_losses(arguments: Str) -> Text {
+  printed = run_command("{arguments} --json").stdout
+  rest = printed.cut_text(`"loss_carry_forward": `).1 else panic("no carried losses were printed")
+  rest.trim_suffix("\n  }\n}\n")
+}
+
+test "the README's two years with a loss" with scenarios {
+  with_example(() => {
+    write_file("tables", loss_tables)
+    write_file("filing", first_year)
+    expect run_command("tables filing") == CommandResult { stdout: first_worksheet }
+
+    carried = printed_losses("tables filing")
+    expect carried.words().list().join("") == `{"shares":3000.00}`
+    write_file("filing", second_year.replace(`{"shares": 3000.00}`, carried))
+    expect run_command("tables filing") == CommandResult { stdout: second_worksheet }
+    expect printed_losses("tables filing") == "\{}"
+  })
+}
+
+test "a loss's figures are written by the names in the README" with scenarios {
+  with_example(() => {
+    write_file("tables", loss_tables)
+    write_file("filing", `{"income": {"wages": 12000, "gains": 7}, "losses": {"shares": 5000}}`)
+    printed = run_command("tables filing --json").stdout.words().list().join("")
+    expect printed.starts_with(
+      `{"total_income":12007.00,"losses":[{"name":"shares","available":5000.00,"against_own":7.00,`
+        + `"against_other":3000.00,"given_back":1000.00,"carried":2993.00},{"name":"business",`
+    )
+    expect printed.contains(`"income_after_losses":9000.00,`)
+    expect printed.contains(`{"kind":"wages","income":12000.00,"losses":3000.00,`)
+  })
+}
+
+test "no cent of a loss is lost between years" (case: Case, unit: Unit) with scenarios {
+  (tables, filing) = cases.inputs(case, unit)
+  with_example(() => {
+    write_file("tables", json.encode(tables))
+    write_file("filing", json.encode(filing))
+    carried = printed_losses("tables filing")
+    write_file("filing", `{"income": {}, "losses_carried_in": ` + carried + "}")
+    expect worksheet("tables filing").losses.map(line => line.available)
+      == tax.prepare(tables, filing).losses.map(line => line.carried)
+  })
+}
+
+test "a mistake in the filing's losses is named" with scenarios {
+  field = each("losses", "losses_carried_in")
+  (amounts, message) = each(
+    (`{"farm": 1}`, `the loss "farm" isn't in the tables`),
+    (`{"shares": -1}`, "filing: \"{field}.*\": can't be negative"),
+    (`{"shares": 1, "shares": 2}`, "filing: \"{field}.*\": appears twice"),
+  )
+  with_example(() => {
+    write_file("tables", loss_tables)
+    write_file("filing", `{"income": {}, "` + field + `": ` + amounts + "}")
+    expect run_command("tables filing")
+      == CommandResult { exit_code: 1, stderr: "income-tax: {message}\n" }
+  })
+}
+
+test "a mistake in the tables' losses is named" with scenarios {
+  (right, wrong, message) = each(
+    ("business", "shares", `"losses": two losses have the same name`),
+    (
+      `"against": "gains"`,
+      `"against": "rent"`,
+      `"losses[0].against": must be wages, other, interest, dividends or gains`,
+    ),
+    (`"limit": 0`, `"limit": -0.01`, `"losses[2].limit": can't be negative`),
+  )
+  expect_refusal("tables", loss_tables.replace(right, wrong), "tables: {message}")
+}
