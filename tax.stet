@@ -86,6 +86,62 @@ pub data Worksheet is Json {
   settlement: Settlement,
 }
 
+// A worksheet as JSON. One that was written before there were losses has none of their fields, and
+// no constant could be the default of `income_after_losses`.
+data WrittenWorksheet {
+  total_income: Money,
+  losses: List<LossLine> = [],
+  income_after_losses: Money? = none,
+  allowances: List<AllowanceLine>,
+  total_allowances: Money,
+  expenses: List<ExpenseLine>,
+  standard: Assessment,
+  itemized: Assessment,
+  method: Method,
+  is_forced: Bool,
+  tax: Money,
+  credits: List<CreditLine>,
+  settlement: Settlement,
+}
+
+pub Worksheet is StandIn {
+  fn stand_in(self) -> WrittenWorksheet {
+    WrittenWorksheet {
+      total_income: @total_income,
+      losses: @losses,
+      income_after_losses: @income_after_losses,
+      allowances: @allowances,
+      total_allowances: @total_allowances,
+      expenses: @expenses,
+      standard: @standard,
+      itemized: @itemized,
+      method: @method,
+      is_forced: @is_forced,
+      tax: @tax,
+      credits: @credits,
+      settlement: @settlement,
+    }
+  }
+
+  fn from_stand_in(take written: WrittenWorksheet) -> Worksheet? {
+    Worksheet {
+      total_income: written.total_income,
+      losses: written.losses,
+      income_after_losses: written.income_after_losses else written.total_income,
+      allowances: written.allowances,
+      total_allowances: written.total_allowances,
+      expenses: written.expenses,
+      standard: written.standard,
+      itemized: written.itemized,
+      method: written.method,
+      is_forced: written.is_forced,
+      tax: written.tax,
+      credits: written.credits,
+      settlement: written.settlement,
+    }
+  }
+}
+
 pub fn Worksheet.assessment(self, method: Method) -> read Assessment {
   claim result == if method == :standard { @standard } else { @itemized }
 

@@ -1,6 +1,7 @@
 // Imports the library by its name, and so sees only what another project would. Between them, these
 // tests name every type that goes into `prepare` or comes out of it.
 
+import json
 import tax {
   Allowance, AllowanceLine, Amount, Assessment, BadCarry, Bracket, Credit, CreditKind, CreditLine,
   Credits, Deduction, ExpenseLine, Filing, Income, IncomeKind, Layer, Loss, LossLine, Losses,
@@ -98,4 +99,12 @@ test "a caller can tell the refusals apart" {
 
   most = Amount.units(Int.max_value())
   expect tax.prepare(tables, Filing { income: Income { wages: most, gains: 1 } }) fails TooLarge {}
+}
+
+const old_worksheet: Str = embed "worksheet-before-losses.json"
+const new_worksheet: Str = embed "../example/worksheet.json"
+
+test "a worksheet that a caller saved before there were losses still opens" {
+  expect json.decode_strict<Worksheet>(old_worksheet)
+    == json.decode_strict<Worksheet>(new_worksheet)
 }
