@@ -151,8 +151,14 @@ pub fn Worksheet.assessment(self, method: Method) -> read Assessment {
   }
 }
 
+spec fn filed_losses(filing: Filing) -> losses.Filed {
+  losses.Filed { this_year: filing.losses, carried_in: filing.losses_carried_in }
+}
+
 spec fn has_known_names(tables: Tables, filing: Filing) -> Bool {
   credits.can_carry_in(tables.credits, filing.carried_in)
+    and losses.are_listed(tables.losses, filing.losses)
+    and losses.are_listed(tables.losses, filing.losses_carried_in)
     and every name, _ in filing.expenses { tables.itemized_deductions.has(name) }
 }
 
@@ -163,13 +169,24 @@ spec fn cents_in_all(tables: Tables, filing: Filing) -> Int {
     + filing.expenses.values().sum(spent => spent.units)
     + tables.allowances.values().sum(allowance => allowance.amount.units)
     + tables.credits.sum(credit => credits.cents_available(credit, filing.carried_in))
+    + tables.losses.sum(loss => losses.cents_available(loss, filed_losses(filing)))
+}
+
+// How far a method's deduction and the allowances go past the income after losses.
+spec fn cents_in_excess(sheet: Worksheet, method: Method) -> Int {
+  deduction = if method == :standard { sheet.standard.deduction } else { sheet.itemized.deduction }
+  max(deduction.units + sheet.total_allowances.units - sheet.income_after_losses.units, 0)
+}
+
+spec fn cents_given_back(sheet: Worksheet, method: Method) -> Int {
+  min(cents_in_excess(sheet, method), losses.cents_against_other(sheet.losses))
 }
 
 // Uses the method that gives less tax, unless one is forced.
 pub fn prepare(tables: Tables, filing: Filing, force: Method? = none) -> Worksheet
     fails UnknownLoss | UnknownExpense | BadCarry | TooLarge {
   spec income = filing.income.cents()
-  spec allowed = tables.allowances.values().sum(each => allowances.cents_left(each, income))
+  spec filed = filed_losses(filing)
   spec refundable =
     tables.credits.sum(credit => if credit.kind == :refundable { credit.amount.units } else { 0 })
 
@@ -191,34 +208,82 @@ pub fn prepare(tables: Tables, filing: Filing, force: Method? = none) -> Workshe
       }
   }
 
-  // The worksheet says whether it was forced, and a tie goes to the standard deduction.
+  // The worksheet says whether it was forced. A tie goes to the method that gives more back to the
+  // losses, and then to the standard deduction.
   claim if succeeds {
     result.is_forced == (force is not none)
       and if force is none and result.standard.tax == result.itemized.tax {
-        result.method == :standard
+        (result.method == :itemized)
+          == (cents_given_back(result, :itemized) > cents_given_back(result, :standard))
       }
   }
 
   // Under each method, every taxable cent is in one bracket, at its kind's place in the stack.
   claim if succeeds {
-    methods.is_assessed(result.standard, filing.income, Income {}, tables.brackets, allowed)
-      and methods.is_assessed(result.itemized, filing.income, Income {}, tables.brackets, allowed)
+    taken = stacking.losses_in(result.standard.layers)
+    allowed = result.total_allowances.units
+    methods.is_assessed(result.standard, filing.income, taken, tables.brackets, allowed)
+      and methods.is_assessed(result.itemized, filing.income, taken, tables.brackets, allowed)
   }
 
-  // What's deducted is what the tables allow at this income.
+  // What's deducted is what the tables allow at the income after losses.
   claim if succeeds {
-    result.total_allowances.units == allowed
+    after_losses = result.income_after_losses.units
+    result.total_allowances.units
+        == tables.allowances.values().sum(each => allowances.cents_left(each, after_losses))
       and result.standard.deduction == tables.standard_deduction
       and result.itemized.deduction.units == result.expenses.sum(line => line.allowed.units)
       and itemizing.is_itemized(
-        result.expenses, filing.expenses, tables.itemized_deductions, income,
+        result.expenses, filing.expenses, tables.itemized_deductions, after_losses,
       )
   }
 
   // The lines that are shown agree with the totals that were used.
   claim if succeeds {
     result.total_income.units == income
-      and allowances.is_allowed(result.allowances, tables.allowances, income)
+      and allowances.is_allowed(
+        result.allowances, tables.allowances, result.income_after_losses.units,
+      )
+  }
+
+  // Every loss takes from its own kind, and then each takes from the bottom of what's left.
+  claim if succeeds {
+    pool = income - losses.cents_against_own(result.losses)
+    losses.is_set_against_own(result.losses, filing.income, tables.losses, filed)
+      and losses.is_set_against_other(result.losses, tables.losses, pool)
+      and losses.is_taken(
+        stacking.losses_in(result.standard.layers),
+        filing.income,
+        tables.losses,
+        filed,
+        losses.cents_against_other(result.losses),
+      )
+  }
+
+  // The method that's used gives back by its own deduction, and the rest of each loss is carried.
+  claim if succeeds {
+    losses.is_given_back(result.losses, cents_in_excess(result, result.method))
+      and losses.is_carried(result.settlement.loss_carry_forward, result.losses)
+  }
+
+  // No cent of a loss vanishes or counts twice: income falls by just what the losses gave up.
+  claim if succeeds {
+    taken = losses.cents_against_own(result.losses) + losses.cents_against_other(result.losses)
+    (every line in result.losses { losses.is_accounted_for(line) })
+      and result.income_after_losses.units == income - taken
+      and stacking.losses_in(result.standard.layers).cents() == taken
+      and losses.cents_carried(result.losses)
+        == tables.losses.sum(loss => losses.cents_available(loss, filed))
+          - taken
+          + cents_given_back(result, result.method)
+  }
+
+  // No loss goes past its limit, or takes a kind of income below zero.
+  claim if succeeds {
+    filing.income.covers(stacking.losses_in(result.standard.layers))
+      and every at, line in result.losses {
+        if tables.losses.get(at)?.limit is some(limit) { line.against_other <= limit }
+      }
   }
 
   // The credits are used in order, and the rest is settled or carried.
@@ -255,18 +320,25 @@ pub fn prepare(tables: Tables, filing: Filing, force: Method? = none) -> Workshe
   )
   itemized =
     methods.assess(filing.income, tables.brackets, total_expenses, total_allowances, offset.taken)
-  standard_given_back =
-    losses.reclaimable(offset.lines, standard.excess(total_allowances, income_after_losses))
-  itemized_given_back =
-    losses.reclaimable(offset.lines, itemized.excess(total_allowances, income_after_losses))
-  method =
-    methods.choose(standard.tax, itemized.tax, force, standard_given_back, itemized_given_back)
-  (tax, given_back) = match method {
-    :standard => (standard.tax, standard_given_back)
-    :itemized => (itemized.tax, itemized_given_back)
+
+  standard_excess = standard.excess(total_allowances, income_after_losses)
+  itemized_excess = itemized.excess(total_allowances, income_after_losses)
+  method = methods.choose(
+    standard.tax,
+    itemized.tax,
+    force,
+    standard_given_back: losses.reclaimable(offset.lines, standard_excess),
+    itemized_given_back: losses.reclaimable(offset.lines, itemized_excess),
+  )
+  (tax, excess) = match method {
+    :standard => (standard.tax, standard_excess)
+    :itemized => (itemized.tax, itemized_excess)
   }
 
-  loss_lines = losses.give_back(offset.lines, given_back)
+  spec before = offset.lines
+  loss_lines = losses.give_back(offset.lines, excess)
+  proof losses.giving_back_keeps_takings(loss_lines, before, filing.income, tables.losses, filed)
+
   credit_lines = credits.use_in_order(tables.credits, filing.carried_in, tax)
   prove settling.cents_paid_out(credit_lines)
     <= tables.credits.sum(credit => credits.cents_available(credit, filing.carried_in))
@@ -296,6 +368,7 @@ pub proof fn forcing_never_pays(tables: Tables, filing: Filing, forced: Method) 
   spec bound = prepare(tables, filing, forced)
   claim free.settlement.owed <= bound.settlement.owed
   claim free.settlement.refund >= bound.settlement.refund
+  claim losses.cents_carried(free.losses) >= losses.cents_carried(bound.losses)
 
   settling.less_tax_is_no_worse(
     free.credits, bound.credits, tables.credits, filing.carried_in, free.tax.units, bound.tax.units,

@@ -32,7 +32,122 @@ UnknownLoss is Shown {
   fn text(self) -> Text { "the loss \"{@name}\" isn't in the tables" }
 }
 
+pub spec fn are_listed(losses: [Loss], amounts: Map<Text, Money>) -> Bool {
+  every name, _ in amounts {
+    any loss in losses { loss.name == name }
+  }
+}
+
+// A filing's losses by name: this year's, and those that were carried in.
+pub spec data Filed { this_year: Map<Text, Money>, carried_in: Map<Text, Money> }
+
+pub spec fn cents_available(loss: Loss, filed: Filed) -> Int {
+  (if filed.this_year.get(loss.name) is some(amount) { amount.units } else { 0 })
+    + if filed.carried_in.get(loss.name) is some(amount) { amount.units } else { 0 }
+}
+
+pub spec fn cents_against_own(lines: [LossLine]) -> Int {
+  lines.sum(line => line.against_own.units)
+}
+
+pub spec fn cents_against_other(lines: [LossLine]) -> Int {
+  lines.sum(line => line.against_other.units)
+}
+
+pub spec fn cents_carried(lines: [LossLine]) -> Int { lines.sum(line => line.carried.units) }
+
+// What's left of a kind once these losses have each taken all that they can from their own.
+spec fn cents_left(income: Income, kind: Kind, losses: [Loss], filed: Filed) -> Int {
+  own = losses.sum(loss => if loss.against == kind { cents_available(loss, filed) } else { 0 })
+  max(stacking.cents_of_kind(income, kind) - own, 0)
+}
+
+// Each loss has a line, and takes all that it can of what those before it left of its own kind.
+pub spec fn is_set_against_own(
+  lines: [LossLine],
+  income: Income,
+  losses: [Loss],
+  filed: Filed,
+) -> Bool {
+  lines.size == losses.size and every at, line in lines {
+    line.name == losses[at].name
+      and line.available.units == cents_available(losses[at], filed)
+      and line.against_own.units
+        == min(line.available.units, cents_left(income, losses[at].against, losses[..at], filed))
+  }
+}
+
+spec fn cents_within_limit(line: LossLine, loss: Loss) -> Int {
+  rest = line.available.units - line.against_own.units
+  if loss.limit is some(limit) and rest > limit.units { limit.units } else { rest }
+}
+
+// The rest of each, up to its limit, takes all that it can of what those before it left of `pool`.
+pub spec fn is_set_against_other(lines: [LossLine], losses: [Loss], pool: Int) -> Bool {
+  lines.size == losses.size and every at, line in lines {
+    line.against_other.units
+      == min(cents_within_limit(line, losses[at]), pool - cents_against_other(lines[..at]))
+  }
+}
+
+// Each kind gave up what its own losses wanted, and then `others` came off the bottom of the rest.
+pub spec fn is_taken(
+  taken: Income,
+  income: Income,
+  losses: [Loss],
+  filed: Filed,
+  others: Int,
+) -> Bool {
+  wages = cents_left(income, :wages, losses, filed)
+  other = cents_left(income, :other, losses, filed)
+  interest = cents_left(income, :interest, losses, filed)
+  dividends = cents_left(income, :dividends, losses, filed)
+  gains = cents_left(income, :gains, losses, filed)
+  income.wages.units - taken.wages.units == cents_above(others, 0, wages)
+    and income.other.units - taken.other.units == cents_above(others, wages, other)
+    and income.interest.units - taken.interest.units == cents_above(others, wages + other, interest)
+    and income.dividends.units - taken.dividends.units
+      == cents_above(others, wages + other + interest, dividends)
+    and income.gains.units - taken.gains.units
+      == cents_above(others, wages + other + interest + dividends, gains)
+}
+
+// How much of a layer of this size, with `under` cents below it, is above a level.
+spec fn cents_above(level: Int, under: Int, size: Int) -> Int {
+  max(min(under + size - level, size), 0)
+}
+
+// Each loss gets what those after it leave of the excess, up to what it took from other kinds.
+pub spec fn is_given_back(lines: [LossLine], excess: Int) -> Bool {
+  every at, line in lines {
+    line.given_back.units
+      == min(line.against_other.units, max(excess - cents_against_other(lines[at + 1..]), 0))
+  }
+}
+
+// Every cent of the loss is used once, or carried.
+pub spec fn is_accounted_for(line: LossLine) -> Bool {
+  line.given_back <= line.against_other
+    and line.available.units
+      == line.against_own.units
+        + line.against_other.units
+        - line.given_back.units
+        + line.carried.units
+}
+
+// The map has what each loss carries, if that's anything, and nothing else.
+pub spec fn is_carried(carried: Map<Text, Money>, lines: [LossLine]) -> Bool {
+  (every line in lines {
+    if line.carried > 0 { carried.get(line.name) == line.carried }
+  })
+    and every name, amount in carried {
+      amount > 0 and any line in lines { line.name == name and line.carried == amount }
+    }
+}
+
 fn check_listed(losses: [Loss], amounts: Map<Text, Money>) {
+  claim succeeds == are_listed(losses, amounts)
+
   listed = Set.of(losses.map(loss => loss.name))
   for name, _ in amounts {
     if not listed.has(name) { fail UnknownLoss { name } }
@@ -41,12 +156,16 @@ fn check_listed(losses: [Loss], amounts: Map<Text, Money>) {
 
 // Takes all that it can of `wanted` from what's left of one kind, and returns how much that was.
 fn take_from(kind: Kind, wanted: Money, income: Income, edit taken: Income) -> Money {
+  proved require income.covers(taken)
+
   part = min(wanted, income.of_kind(kind) - taken.of_kind(kind))
   taken.add(kind, part)
   part
 }
 
 fn take_from_bottom(wanted: Money, income: Income, edit taken: Income) -> Money {
+  proved require income.covers(taken)
+
   var rest = wanted
   for kind in Kind.all { rest -= take_from(kind, rest, income, edit taken) }
   wanted - rest
@@ -59,11 +178,47 @@ pub fn set_against(
   this_year: Map<Text, Money>,
   carried_in: Map<Text, Money>,
 ) -> Offset {
+  spec filed = Filed { this_year, carried_in }
+  claim succeeds
+    == (are_listed(losses, this_year)
+      and are_listed(losses, carried_in)
+      and every loss in losses { cents_available(loss, filed) <= money.max_money.units })
+  claim if succeeds { is_set_against_own(result.lines, income, losses, filed) }
+  claim if succeeds {
+    is_set_against_other(result.lines, losses, income.cents() - cents_against_own(result.lines))
+  }
+
+  claim if succeeds {
+    is_taken(result.taken, income, losses, filed, cents_against_other(result.lines))
+  }
+
+  claim if succeeds {
+    income.covers(result.taken)
+      and result.taken.cents()
+        == cents_against_own(result.lines) + cents_against_other(result.lines)
+  }
+
+  claim if succeeds {
+    every line in result.lines { is_accounted_for(line) and line.given_back == 0 }
+  }
+
+  claim if succeeds {
+    cents_carried(result.lines)
+      == losses.sum(loss => cents_available(loss, filed)) - result.taken.cents()
+  }
+
   check_listed(losses, this_year)
   check_listed(losses, carried_in)
 
   var lines = List<LossLine>(), taken = Income {}
-  for loss in losses {
+  for at, loss in losses {
+    invariant is_set_against_own(lines, income, losses[..at], filed)
+    invariant is_taken(taken, income, losses[..at], filed, 0)
+    invariant taken.cents() == cents_against_own(lines)
+    invariant cents_carried(lines) + taken.cents()
+      == losses[..at].sum(each => cents_available(each, filed))
+    invariant every line in lines { is_accounted_for(line) and line.against_other == 0 }
+
     available = money.add(this_year.get(loss.name) else 0, carried_in.get(loss.name) else 0)
     against_own = take_from(loss.against, available, income, edit taken)
     lines.push(LossLine {
@@ -77,7 +232,17 @@ pub fn set_against(
   }
 
   // A loss that has anything left has emptied its own kind, so all that it finds is of other kinds.
+  spec own = cents_against_own(lines)
   for at, edit line in lines {
+    invariant is_set_against_own(lines, income, losses, filed) and cents_against_own(lines) == own
+    invariant is_set_against_other(lines[..at], losses[..at], income.cents() - own)
+    invariant is_taken(taken, income, losses, filed, cents_against_other(lines[..at]))
+    invariant taken.cents() == own + cents_against_other(lines[..at])
+    invariant every each in lines { is_accounted_for(each) and each.given_back == 0 }
+    invariant cents_carried(lines) + taken.cents()
+      == losses.sum(loss => cents_available(loss, filed))
+    invariant every i in at..lines.size { lines[i].against_other == 0 }
+
     wanted = if losses[at].limit is some(limit) { min(line.carried, limit) } else { line.carried }
     line.against_other = take_from_bottom(wanted, income, edit taken)
     line.carried -= line.against_other
@@ -88,13 +253,56 @@ pub fn set_against(
 
 // How much of an `excess` of deductions over income the losses can get back, in all.
 pub fn reclaimable(lines: [LossLine], excess: Money) -> Money {
+  proved require cents_against_other(lines) <= money.max_money.units
+
+  claim result.units == min(excess.units, cents_against_other(lines))
+
   min(excess, lines.sum(line => line.against_other))
 }
 
-// The last listed gets it first, and each gets at most what it took from other kinds.
-pub fn give_back(take lines: List<LossLine>, amount: Money) -> List<LossLine> {
-  var rest = amount
-  for edit line in reverse lines {
+pub spec fn differ_only_in_giving_back(a: [LossLine], b: [LossLine]) -> Bool {
+  a.size == b.size and every at, line in a {
+    line == LossLine { ..b[at], given_back: line.given_back, carried: line.carried }
+  }
+}
+
+pub proof fn giving_back_keeps_takings(
+  after: [LossLine],
+  before: [LossLine],
+  income: Income,
+  losses: [Loss],
+  filed: Filed,
+) {
+  require differ_only_in_giving_back(after, before)
+  require is_set_against_own(before, income, losses, filed)
+  require is_set_against_other(before, losses, income.cents() - cents_against_own(before))
+
+  claim cents_against_own(after) == cents_against_own(before)
+  claim cents_against_other(after) == cents_against_other(before)
+  claim is_set_against_own(after, income, losses, filed)
+  claim is_set_against_other(after, losses, income.cents() - cents_against_own(after))
+}
+
+// The last listed gets the excess first, and each gets at most what it took from other kinds.
+pub fn give_back(take lines: List<LossLine>, excess: Money) -> List<LossLine> {
+  proved require every line in lines { is_accounted_for(line) and line.given_back == 0 }
+
+  claim differ_only_in_giving_back(result, old lines)
+  claim is_given_back(result, excess.units)
+  claim every line in result { is_accounted_for(line) }
+  claim cents_carried(result)
+    == cents_carried(old lines) + min(excess.units, cents_against_other(old lines))
+
+  spec before = lines
+  var rest = excess
+  for at, edit line in reverse lines {
+    invariant differ_only_in_giving_back(lines, before)
+    invariant every i in 0..at { lines[i] == before[i] }
+    invariant rest.units == max(excess.units - cents_against_other(lines[at..]), 0)
+    invariant is_given_back(lines[at..], excess.units)
+    invariant every each in lines { is_accounted_for(each) }
+    invariant cents_carried(lines) == cents_carried(before) + excess.units - rest.units
+
     line.given_back = min(rest, line.against_other)
     line.carried += line.given_back
     rest -= line.given_back
@@ -106,6 +314,12 @@ pub fn give_back(take lines: List<LossLine>, amount: Money) -> List<LossLine> {
 // An entry of zero would get next year's filing refused, once a loss that's used up is dropped from
 // the tables.
 pub fn carry_forward(lines: [LossLine]) -> Map<Text, Money> {
+  proved require every j in 0..lines.size {
+    every i in 0..j { lines[i].name != lines[j].name }
+  }
+
+  claim is_carried(result, lines)
+
   var carried = Map<Text, Money>()
   for line in lines {
     if line.carried > 0 { carried[line.name] = line.carried }

@@ -47,6 +47,7 @@ pub fn assess(
   }
 
   claim if succeeds { result.tax <= result.taxable }
+  claim if succeeds { stacking.losses_in(result.layers) == losses }
 
   relief = money.add(deduction, allowances)
   taxable = money.excess(income.total() - losses.total(), relief)

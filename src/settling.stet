@@ -56,9 +56,14 @@ pub fn settle(
     every i in 0..j { lines[i].name != lines[j].name }
   }
 
+  proved require every j in 0..loss_lines.size {
+    every i in 0..j { loss_lines[i].name != loss_lines[j].name }
+  }
+
   claim fails == (cents_paid_out(lines) + paid.units > money.max_money.units)
   claim if succeeds { is_settled(result, lines, tax.units, paid.units) }
   claim if succeeds { is_carried(result.carry_forward, lines) }
+  claim if succeeds { losses.is_carried(result.loss_carry_forward, loss_lines) }
 
   var tax_after_credits = tax, credits_paid_out: Money = 0, carry_forward = Map<Text, Money>()
   for at, line in lines {

@@ -78,7 +78,7 @@ pub fn Schedules.for_kind(self, kind: Kind) -> read Schedule {
 
 // The next three say again what `of_kind`, `for_kind` and Kind's order do. The claims use only
 // these, so that a slip in the code can't change what's claimed of it.
-spec fn cents_of_kind(income: Income, kind: Kind) -> Int {
+pub spec fn cents_of_kind(income: Income, kind: Kind) -> Int {
   if kind == :wages { return income.wages.units }
   if kind == :other { return income.other.units }
   if kind == :interest { return income.interest.units }
@@ -140,6 +140,18 @@ pub spec fn has_every_kind(layers: [Layer]) -> Bool {
   layers.map(layer => layer.kind) == [Kind.wages, :other, :interest, :dividends, :gains]
 }
 
+// What the layers say that losses took from each kind.
+pub spec fn losses_in(layers: [Layer]) -> Income {
+  [wages, other, interest, dividends, gains] = layers else return Income {}
+  Income {
+    wages: wages.losses,
+    other: other.losses,
+    interest: interest.losses,
+    dividends: dividends.losses,
+    gains: gains.losses,
+  }
+}
+
 pub spec fn slices_holding(layers: [Layer], cent: Int) -> Int {
   layers.sum(layer => brackets.slices_holding(layer.slices, cent))
 }
@@ -160,6 +172,7 @@ pub fn stack(
 
   spec taxable = max(income.cents() - losses.cents() - relief.units, 0)
   claim has_every_kind(result)
+  claim losses_in(result) == losses
   claim every layer in result { is_placed(layer, income, losses, schedules, relief.units) }
   claim every cent: Int {
     slices_holding(result, cent) == if 0 <= cent < taxable { 1 } else { 0 }
