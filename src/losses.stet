@@ -98,23 +98,42 @@ pub spec fn is_taken(
   filed: Filed,
   others: Int,
 ) -> Bool {
-  wages = cents_left(income, :wages, losses, filed)
-  other = cents_left(income, :other, losses, filed)
-  interest = cents_left(income, :interest, losses, filed)
-  dividends = cents_left(income, :dividends, losses, filed)
-  gains = cents_left(income, :gains, losses, filed)
-  income.wages.units - taken.wages.units == cents_above(others, 0, wages)
-    and income.other.units - taken.other.units == cents_above(others, wages, other)
-    and income.interest.units - taken.interest.units == cents_above(others, wages + other, interest)
-    and income.dividends.units - taken.dividends.units
-      == cents_above(others, wages + other + interest, dividends)
-    and income.gains.units - taken.gains.units
-      == cents_above(others, wages + other + interest + dividends, gains)
+  after_own = Stack {
+    wages: cents_left(income, :wages, losses, filed),
+    other: cents_left(income, :other, losses, filed),
+    interest: cents_left(income, :interest, losses, filed),
+    dividends: cents_left(income, :dividends, losses, filed),
+    gains: cents_left(income, :gains, losses, filed),
+  }
+
+  is_lowered(stack_left(income, taken), after_own, others)
 }
 
-// How much of a layer of this size, with `under` cents below it, is above a level.
-spec fn cents_above(level: Int, under: Int, size: Int) -> Int {
-  max(min(under + size - level, size), 0)
+// The cents that are left of each kind.
+spec data Stack { wages: Int, other: Int, interest: Int, dividends: Int, gains: Int }
+
+spec fn stack_left(income: Income, taken: Income) -> Stack {
+  Stack {
+    wages: income.wages.units - taken.wages.units,
+    other: income.other.units - taken.other.units,
+    interest: income.interest.units - taken.interest.units,
+    dividends: income.dividends.units - taken.dividends.units,
+    gains: income.gains.units - taken.gains.units,
+  }
+}
+
+// The top of each kind is lower by `cents`, or is at zero. So they came off the bottom.
+spec fn is_lowered(after: Stack, before: Stack, cents: Int) -> Bool {
+  after.wages == max(before.wages - cents, 0)
+    and after.wages + after.other == max(before.wages + before.other - cents, 0)
+    and after.wages + after.other + after.interest
+      == max(before.wages + before.other + before.interest - cents, 0)
+    and after.wages + after.other + after.interest + after.dividends
+      == max(before.wages + before.other + before.interest + before.dividends - cents, 0)
+    and after.wages + after.other + after.interest + after.dividends + after.gains == max(
+      before.wages + before.other + before.interest + before.dividends + before.gains - cents,
+      0,
+    )
 }
 
 // Each loss gets what those after it leave of the excess, up to what it took from other kinds.
@@ -165,6 +184,10 @@ fn take_from(kind: Kind, wanted: Money, income: Income, edit taken: Income) -> M
 
 fn take_from_bottom(wanted: Money, income: Income, edit taken: Income) -> Money {
   proved require income.covers(taken)
+
+  claim result.units == min(wanted.units, income.cents() - (old taken).cents())
+  claim income.covers(taken) and taken.cents() == (old taken).cents() + result.units
+  claim is_lowered(stack_left(income, taken), stack_left(income, old taken), result.units)
 
   var rest = wanted
   for kind in Kind.all { rest -= take_from(kind, rest, income, edit taken) }
