@@ -238,8 +238,6 @@ pub fn set_against(
     invariant is_set_against_own(lines, income, losses[..at], filed)
     invariant is_taken(taken, income, losses[..at], filed, 0)
     invariant taken.cents() == cents_against_own(lines)
-    invariant cents_carried(lines) + taken.cents()
-      == losses[..at].sum(each => cents_available(each, filed))
     invariant every line in lines { is_accounted_for(line) and line.against_other == 0 }
 
     available = money.add(this_year.get(loss.name) else 0, carried_in.get(loss.name) else 0)
@@ -319,11 +317,8 @@ pub fn give_back(take lines: List<LossLine>, excess: Money) -> List<LossLine> {
   spec before = lines
   var rest = excess
   for at, edit line in reverse lines {
-    invariant differ_only_in_giving_back(lines, before)
-    invariant every i in 0..at { lines[i] == before[i] }
     invariant rest.units == max(excess.units - cents_against_other(lines[at..]), 0)
     invariant is_given_back(lines[at..], excess.units)
-    invariant every each in lines { is_accounted_for(each) }
     invariant cents_carried(lines) == cents_carried(before) + excess.units - rest.units
 
     line.given_back = min(rest, line.against_other)
