@@ -1,3 +1,5 @@
+import ./src/cases { Case, Cents }
+
 fn tables() -> Tables {
   Tables {
     brackets: Schedules {
@@ -196,4 +198,17 @@ test "what a loss took from its own kind isn't given back" {
   expect (sheet.losses[0].against_own, sheet.losses[0].given_back) == (6_000, 0)
   expect (sheet.method, sheet.income_after_losses, sheet.tax) == (:standard, 0, 0)
   expect sheet.settlement.loss_carry_forward == amounts([("shares", 1_000.01)])
+}
+
+// Allowances follow the income after losses, and more income changes what the losses take.
+test "with losses too, more income never raises an allowance" (case: Case, extra: Cents) {
+  (listed, facts) = cases.inputs(case)
+  lower = prepare(listed, facts)
+  for kind in IncomeKind.all {
+    var richer = copy facts
+    richer.income.add(kind, Amount.units(extra))
+    higher = prepare(listed, richer)
+    expect 0 <= higher.income_after_losses.units - lower.income_after_losses.units <= extra
+    for at, line in higher.allowances { expect line.allowed <= lower.allowances[at].allowed }
+  }
 }
