@@ -1,6 +1,6 @@
 # Personal Income Tax Worksheet
 
-A Stet library, with a small command, that works out a year's income tax from your own tables and shows where it comes from. It withdraws allowances as income rises, tries both the standard and the itemized deduction, stacks investment income above wages, and uses credits in order. You get what's owed or refunded, and the credits to carry into next year.
+A Stet library, with a small command, that works out a year's income tax from your own tables and shows where it comes from. It sets losses against income, withdraws allowances as income rises, tries both the standard and the itemized deduction, stacks investment income above wages, and uses credits in order. You get what's owed or refunded, and the credits and losses to carry into next year.
 
 ## The command
 
@@ -11,7 +11,7 @@ A Stet library, with a small command, that works out a year's income tax from yo
 
 The first prints [example/worksheet.txt](example/worksheet.txt), and the last [example/worksheet.json](example/worksheet.json). `--force` takes `standard` or `itemized`. The command exits with 1 if the tables or the filing are refused, and with 2 for a wrong option, a file that can't be read or output that can't be written, as on a full disk or a closed pipe.
 
-Amounts have at most two decimal places, and can't be negative. Percentages are from 0 to 100, with at most four places. The example's figures are made up.
+Amounts have at most two decimal places, and can't be negative, so a loss is given as a positive amount. The point is always a decimal point, and zeros at the end don't count as places: **`72.000` is read as 72**, even in quotes, and not as 72 thousand. Percentages are from 0 to 100, with at most four places. The example's figures are made up.
 
 **The tables** ([example](example/tables.json)) need only `brackets.ordinary`.
 
@@ -19,9 +19,12 @@ Amounts have at most two decimal places, and can't be negative. Percentages are 
 |-|-|
 | `brackets` | The `ordinary` schedule, and any separate ones for `interest`, `dividends` and `gains`. Each is a rising list of `{from, percent}` that starts from 0. |
 | `standard_deduction` | An amount. |
-| `itemized_deductions` | A rule for each kind of expense. Only the part above `floor_percent` of total income counts, and then only up to `cap`. Both are optional. |
-| `allowances` | Each has an `amount`. With a `withdrawal`, it shrinks by `percent` of the total income that's `above` a threshold. They apply under both methods. |
+| `itemized_deductions` | A rule for each kind of expense. Only the part above `floor_percent` of the income after losses counts, and then only up to `cap`. Both are optional. |
+| `allowances` | Each has an `amount`. With a `withdrawal`, it shrinks by `percent` of the income after losses that's `above` a threshold. They apply under both methods. |
 | `credits` | A list of `{name, kind, amount}`, in the order of use. The unused part of a `refundable` credit is paid out, that of a `nonrefundable` one is carried forward, and that of an `expiring` one is lost. |
+| `losses` | A list of `{name, against, limit}`, in the order of use. `against` is the loss's own kind of income. `limit` is the most that it may take from other kinds in a year, and if it's left out there's no limit. |
+
+**A refundable credit that's listed first can waste a later credit.** It uses up tax that the later one could have paid. With 500 of tax, an `expiring` 500 and then a `refundable` 500 get you a refund of 500. The other way round there's no refund, and the expiring credit is lost. So list refundable credits last, unless your rules say otherwise.
 
 **The filing** ([example](example/filing.json)) needs only `income`.
 
@@ -31,6 +34,39 @@ Amounts have at most two decimal places, and can't be negative. Percentages are 
 | `expenses` | What was spent, by the names in `itemized_deductions`. |
 | `carried_in` | Last year's `settlement.carry_forward`, as `--json` prints it. |
 | `paid` | Tax that was withheld, or paid in advance. |
+| `losses` | This year's losses, by the names in the tables' `losses`. |
+| `losses_carried_in` | Last year's `settlement.loss_carry_forward`, as `--json` prints it. A loss's two amounts are added, and share its limit. |
+
+## Losses
+
+1. In the table's order, each loss takes all that it can from its own kind.
+2. Then, in the same order, the rest of each takes up to its limit from the remaining income, from the bottom of the stack up.
+3. The income after losses withdraws allowances, sets the floors of expenses, and is stacked in the brackets.
+4. If the method's deduction and the allowances exceed that income, the excess is given back to the losses, last listed first. Each gets at most what it took in step 2. This changes no income, allowance, floor or tax.
+5. What a loss didn't take, or was given back, is carried forward, with no end date.
+
+If both methods give the same tax, the one that carries more loss is chosen, and then the standard deduction.
+
+In JSON, `total_income` and each layer's `income` are before losses. `income_after_losses` is what's left, and a layer's `losses` is what they took from that kind. The worksheet's `losses` has a line for each in the tables, whose `available` less `against_own` and `against_other`, plus `given_back`, is its `carried`.
+
+### Two years running
+
+    tmp/income-tax example/losses/tables.json example/losses/year1.json
+    tmp/income-tax example/losses/tables.json example/losses/year2.json
+
+[The tables](example/losses/tables.json) list `{"name": "shares", "against": "gains", "limit": 3000}`. The first year's filing is:
+
+    {"income": {"wages": 60000, "gains": 4000}, "losses": {"shares": 10000}}
+
+The loss takes all 4,000 of the gains and 3,000 of the wages, and the tax is 5,400 ([worksheet](example/losses/year1.txt)). With `--json`, `settlement.loss_carry_forward` is `{"shares": 3000.00}`. Copy that into the second year's filing, which has a new loss too:
+
+    {
+      "income": {"wages": 55000, "gains": 12000},
+      "losses": {"shares": 500},
+      "losses_carried_in": {"shares": 3000.00}
+    }
+
+All 3,500 comes off the gains, the tax is 5,525, and nothing is carried ([worksheet](example/losses/year2.txt)).
 
 ## The library
 
@@ -55,29 +91,31 @@ fn main() {
 
 `report.text` is for a worksheet as `prepare` returned it, and may panic on one whose figures were changed.
 
-Pass `force: :standard` or `force: :itemized` to choose the method. `prepare` fails with `tax.UnknownExpense`, `tax.BadCarry` or `tax.TooLarge`.
+Pass `force: :standard` or `force: :itemized` to choose the method. `prepare` fails with `tax.UnknownLoss`, `tax.UnknownExpense`, `tax.BadCarry` or `tax.TooLarge`.
 
 ## What's proved
 
 For all tables and filings, of the worksheet that `prepare` returns:
 
-- A forced method is used, and is marked as forced. Otherwise the method is the one that gives less tax, or the standard deduction in a tie, and forcing the other never leaves you owing less or getting more back.
+- A forced method is used, and is marked as forced. Otherwise the method is the one that gives less tax, and a tie is broken as above. Forcing a method never leaves you owing less, getting more back or carrying more loss in all.
+- Each loss takes and is given back just what the steps above say. Every cent of it is used once or carried, and `loss_carry_forward` has exactly the carried amounts that aren't zero.
+- No loss takes more than its limit from other kinds, and no kind of income goes below zero. Income falls by exactly what the losses took.
 - Every taxable cent is in exactly one line of the brackets, and each line lies within one bracket and is taxed at its rate, to the nearest cent. A kind of income has one line for each bracket that it reaches, from the lowest. The tax is the sum of the lines.
 - Interest, dividends and gains each use their own schedule if the tables give one. All other income uses the ordinary schedule.
-- Each kind of income is there once, with its full amount, even if none of it is taxable. They're stacked in the order above, and deductions come off the bottom.
-- Allowances and itemized deductions are what the tables allow at your income, and each has a line with its name and its full amount. An allowance never rises with income, goes below zero, or falls by more than the extra income.
+- Each kind of income is there once, with its full amount, even if none of it is taxable. What losses leave of them is stacked in the order above, and deductions come off the bottom.
+- Allowances and itemized deductions are what the tables allow at your income after losses, and each has a line with its name and its full amount. An allowance never rises with that income, goes below zero, or falls by more than the extra income.
 - Each credit pays all that it can of the tax left by those before it. Exactly the unused parts of the nonrefundable ones are carried forward.
 - The tax after credits, the credits paid out, and what's owed or refunded follow exactly from the credits' lines and from what you paid, which is recorded as you gave it.
 - A refund is never more than what you paid plus this year's refundable credits, and you never owe more than your income.
-- `prepare` never panics. So long as all the amounts together fit in about 92 quadrillion, it refuses only an unknown expense, or a carried-in credit that's unknown or refundable.
+- `prepare` never panics. So long as all the amounts together fit in about 92 quadrillion, it refuses only an unknown loss or expense, or a carried-in credit that's unknown or refundable.
 
-**Checked at run time:** the ranges of amounts and percentages, the order of brackets, and that credits have different names. A file that breaks one is refused. In code, building such a value panics, so use `Money.of`, `Schedule.of` and the like for values from outside.
+**Checked at run time:** the ranges of amounts and percentages, the order of brackets, and that no two credits, and no two losses, have the same name. A file that breaks one is refused. In code, building such a value panics, so use `Money.of`, `Schedule.of` and the like for values from outside.
 
 **Only tested:** the proofs start at the `Tables` and `Filing` that `prepare` is given, and stop at the `Worksheet` that it returns. So they don't cover these:
 
 - The printed worksheet. It's read back on drawn inputs, to see that its figures are the worksheet's and that they add up. Its spacing and commas are compared only on examples.
-- Reading and writing JSON, including giving one year's printed `carry_forward` to the next year.
+- Reading and writing JSON, including giving one year's printed `carry_forward` and `loss_carry_forward` to the next year, and reading a worksheet that was written before there were losses.
 - The options, the exit codes, and which reason a refusal gives.
 - That another project can add the library, and use its types.
 
-The tests also compare `prepare` with two models, on percentages of up to four places. One handles a cent at a time, and the other writes out every field of the worksheet, for amounts up to 90 quadrillion. A script runs the built program on tables with 100,000 rows each.
+That more income never lowers your income after losses is only tested too. The tests also compare `prepare` with two models, on percentages of up to four places. One handles a cent at a time, and the other writes out every field of the worksheet, for amounts up to 90 quadrillion. A script runs the built program on tables with 100,000 rows each.
