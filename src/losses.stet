@@ -2,7 +2,7 @@
 
 import ./money { Money }
 import ./names
-import ./stacking { Income, Kind }
+import ./stacking { Income, Kind, Stack, stack_left, take_from }
 
 // `against` is the loss's own kind. `limit` is the most that it may take from the others in a year.
 pub data Loss { name: Text, against: Kind, limit: Money? = none }
@@ -109,19 +109,6 @@ pub spec fn is_taken(
   is_lowered(stack_left(income, taken), after_own, others)
 }
 
-// The cents that are left of each kind.
-spec data Stack { wages: Int, other: Int, interest: Int, dividends: Int, gains: Int }
-
-spec fn stack_left(income: Income, taken: Income) -> Stack {
-  Stack {
-    wages: income.wages.units - taken.wages.units,
-    other: income.other.units - taken.other.units,
-    interest: income.interest.units - taken.interest.units,
-    dividends: income.dividends.units - taken.dividends.units,
-    gains: income.gains.units - taken.gains.units,
-  }
-}
-
 // The top of each kind is lower by `cents`, or is at zero. So they came off the bottom.
 spec fn is_lowered(after: Stack, before: Stack, cents: Int) -> Bool {
   after.wages == max(before.wages - cents, 0)
@@ -171,15 +158,6 @@ fn check_listed(losses: [Loss], amounts: Map<Text, Money>) {
   for name, _ in amounts {
     if not listed.has(name) { fail UnknownLoss { name } }
   }
-}
-
-// Takes all that it can of `wanted` from what's left of one kind, and returns how much that was.
-fn take_from(kind: Kind, wanted: Money, income: Income, edit taken: Income) -> Money {
-  proved require income.covers(taken)
-
-  part = min(wanted, income.of_kind(kind) - taken.of_kind(kind))
-  taken.add(kind, part)
-  part
 }
 
 fn take_from_bottom(wanted: Money, income: Income, edit taken: Income) -> Money {

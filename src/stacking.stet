@@ -67,6 +67,15 @@ pub fn Income.total(self) -> Money fails money.TooLarge {
   total
 }
 
+// Takes all that it can of `wanted` from what's left of one kind, and returns how much that was.
+pub fn take_from(kind: Kind, wanted: Money, income: Income, edit taken: Income) -> Money {
+  proved require income.covers(taken)
+
+  part = min(wanted, income.of_kind(kind) - taken.of_kind(kind))
+  taken.add(kind, part)
+  part
+}
+
 pub fn Schedules.for_kind(self, kind: Kind) -> read Schedule {
   match kind {
     :wages | :other => @ordinary
@@ -112,6 +121,19 @@ pub spec fn Income.covers(self, losses: Income) -> Bool {
     and losses.interest <= @interest
     and losses.dividends <= @dividends
     and losses.gains <= @gains
+}
+
+// The cents that are left of each kind.
+pub spec data Stack { wages: Int, other: Int, interest: Int, dividends: Int, gains: Int }
+
+pub spec fn stack_left(income: Income, taken: Income) -> Stack {
+  Stack {
+    wages: income.wages.units - taken.wages.units,
+    other: income.other.units - taken.other.units,
+    interest: income.interest.units - taken.interest.units,
+    dividends: income.dividends.units - taken.dividends.units,
+    gains: income.gains.units - taken.gains.units,
+  }
 }
 
 // The layer is where its kind belongs once each kind has given up its `losses` and `relief` has
