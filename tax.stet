@@ -221,9 +221,10 @@ pub fn prepare(tables: Tables, filing: Filing, force: Method? = none) -> Workshe
   // Under each method, every taxable cent is in one bracket, at its kind's place in the stack.
   claim if succeeds {
     taken = stacking.losses_in(result.standard.layers)
+    left = stacking.stack_left(filing.income, taken)
     allowed = result.total_allowances.units
-    methods.is_assessed(result.standard, filing.income, taken, tables.brackets, allowed)
-      and methods.is_assessed(result.itemized, filing.income, taken, tables.brackets, allowed)
+    methods.is_assessed(result.standard, filing.income, taken, left, tables.brackets, allowed)
+      and methods.is_assessed(result.itemized, filing.income, taken, left, tables.brackets, allowed)
   }
 
   // What's deducted is what the tables allow at the income after losses.

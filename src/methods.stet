@@ -1,7 +1,7 @@
 // Works out the tax under a deduction method, and chooses between the two methods.
 
 import ./money { Money }
-import ./stacking { Income, Layer, Schedules }
+import ./stacking { Income, Layer, Schedules, Stack }
 
 pub type Method = standard | itemized
 
@@ -9,49 +9,54 @@ pub type Method = standard | itemized
 pub data Assessment { deduction: Money, taxable: Money, layers: List<Layer>, tax: Money }
 
 // Every kind of income has its layer, every taxable cent is in exactly one slice, and the tax is
-// the sum of the slices' taxes.
+// the sum of the slices' taxes. The deduction and `allowances` come off the bottom of what's
+// `left`.
 pub spec fn is_assessed(
   assessment: Assessment,
   income: Income,
   losses: Income,
+  left: Stack,
   schedules: Schedules,
   allowances: Int,
 ) -> Bool {
   relief = assessment.deduction.units + allowances
   taxable = assessment.taxable.units
-  taxable == max(income.cents() - losses.cents() - relief, 0)
+  taxable == max(left.cents() - relief, 0)
     and assessment.tax.units == stacking.cents_of_tax(assessment.layers)
     and stacking.has_every_kind(assessment.layers)
     and (every layer in assessment.layers {
-      stacking.is_placed(layer, income, losses, schedules, relief)
+      stacking.is_placed(layer, income, losses, left, schedules, relief)
     })
     and every cent: Int {
       stacking.slices_holding(assessment.layers, cent) == if 0 <= cent < taxable { 1 } else { 0 }
     }
 }
 
-// `losses` is what they took from each kind of income.
+// `losses` is what they took from each kind of income, and `exempt` is what that kind's own
+// allowances then took. `allowances` is the total of those that belong to no kind.
 pub fn assess(
   income: Income,
   schedules: Schedules,
   deduction: Money,
   allowances: Money,
   losses: Income = Income {},
+  exempt: Income = Income {},
 ) -> Assessment {
-  proved require income.covers(losses)
+  proved require income.covers(losses) and income.less(losses).covers(exempt)
 
+  spec left = stacking.stack_left(income.less(losses), exempt)
   claim fails == (max(income.cents(), deduction.units + allowances.units) > money.max_money.units)
   claim if succeeds {
     result.deduction == deduction
-      and is_assessed(result, income, losses, schedules, allowances.units)
+      and is_assessed(result, income, losses, left, schedules, allowances.units)
   }
 
   claim if succeeds { result.tax <= result.taxable }
   claim if succeeds { stacking.losses_in(result.layers) == losses }
 
   relief = money.add(deduction, allowances)
-  taxable = money.excess(income.total() - losses.total(), relief)
-  layers = stacking.stack(income, schedules, relief, losses)
+  taxable = money.excess(income.total() - losses.total() - exempt.total(), relief)
+  layers = stacking.stack(income, schedules, relief, losses, exempt)
   Assessment { deduction, taxable, tax: stacking.tax_on(layers), layers }
 }
 

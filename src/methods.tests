@@ -14,6 +14,13 @@ test "only the income that losses leave is taxable" {
   expect (assessment.taxable, assessment.tax) == (680, 68)
 }
 
+test "what's exempt isn't taxable either" {
+  schedules = Schedules { ordinary: [Bracket { from: 0, percent: 10 }] }
+  income = Income { wages: 900, gains: 100 }
+  assessment = assess(income, schedules, 200, 50, Income { gains: 70 }, Income { gains: 20 })
+  expect (assessment.taxable, assessment.tax) == (660, 66)
+}
+
 test "the lower tax wins, and a tie goes to the standard deduction" {
   expect choose(standard_tax: 10, itemized_tax: 9.99, forced: none) == :itemized
   expect choose(standard_tax: 10, itemized_tax: 10, forced: none) == :standard

@@ -54,6 +54,19 @@ pub fn Income.add(edit self, kind: Kind, amount: Money) {
   }
 }
 
+// What's left of each kind.
+pub fn Income.less(self, taken: Income) -> Income {
+  proved require @covers(taken)
+
+  Income {
+    wages: @wages - taken.wages,
+    other: @other - taken.other,
+    interest: @interest - taken.interest,
+    dividends: @dividends - taken.dividends,
+    gains: @gains - taken.gains,
+  }
+}
+
 pub spec fn Income.cents(self) -> Int {
   @wages.units + @other.units + @interest.units + @dividends.units + @gains.units
 }
@@ -102,15 +115,15 @@ spec fn schedule_for(schedules: Schedules, kind: Kind) -> [Bracket] {
   schedules.ordinary
 }
 
-// The cents of income that are stacked under a kind.
-spec fn cents_under(income: Income, kind: Kind) -> Int {
-  earned = income.wages.units + income.other.units
+// The cents that are stacked under a kind, and the cents of the kind itself.
+spec fn cents_under_and_in(left: Stack, kind: Kind) -> (Int, Int) {
+  earned = left.wages + left.other
   match kind {
-    :wages => 0
-    :other => income.wages.units
-    :interest => earned
-    :dividends => earned + income.interest.units
-    :gains => earned + income.interest.units + income.dividends.units
+    :wages => (0, left.wages)
+    :other => (left.wages, left.other)
+    :interest => (earned, left.interest)
+    :dividends => (earned + left.interest, left.dividends)
+    :gains => (earned + left.interest + left.dividends, left.gains)
   }
 }
 
@@ -126,6 +139,8 @@ pub spec fn Income.covers(self, losses: Income) -> Bool {
 // The cents that are left of each kind.
 pub spec data Stack { wages: Int, other: Int, interest: Int, dividends: Int, gains: Int }
 
+pub spec fn Stack.cents(self) -> Int { @wages + @other + @interest + @dividends + @gains }
+
 pub spec fn stack_left(income: Income, taken: Income) -> Stack {
   Stack {
     wages: income.wages.units - taken.wages.units,
@@ -136,21 +151,22 @@ pub spec fn stack_left(income: Income, taken: Income) -> Stack {
   }
 }
 
-// The layer is where its kind belongs once each kind has given up its `losses` and `relief` has
-// come off the bottom of the stack. Its slices cover it exactly, at the rates for that kind.
+// The layer shows its kind's `income` and `losses`. It's where the kind belongs once `relief` has
+// come off the bottom of what's `left`. Its slices cover it exactly, at the rates for that kind.
 pub spec fn is_placed(
   layer: Layer,
   income: Income,
   losses: Income,
+  left: Stack,
   schedules: Schedules,
   relief: Int,
 ) -> Bool {
-  under = cents_under(income, layer.kind) - cents_under(losses, layer.kind)
+  (under, own) = cents_under_and_in(left, layer.kind)
   schedule = schedule_for(schedules, layer.kind)
   layer.income.units == cents_of_kind(income, layer.kind)
     and layer.losses.units == cents_of_kind(losses, layer.kind)
     and layer.from.units == max(under - relief, 0)
-    and layer.to.units == max(under + layer.income.units - layer.losses.units - relief, 0)
+    and layer.to.units == max(under + own - relief, 0)
     and brackets.is_cut_only_at_edges(layer.slices, schedule)
     and every slice in layer.slices {
       layer.from <= slice.from and slice.to <= layer.to and brackets.is_taxed_by(slice, schedule)
@@ -183,19 +199,26 @@ pub spec fn cents_of_tax(layers: [Layer]) -> Int {
 }
 
 // Returns a layer for every kind, from the bottom up. `losses` is what they took from each kind,
-// and `relief` is all that's deducted from the rest.
+// and `exempt` is what that kind's own allowances then took. `relief` comes off the bottom of the
+// rest.
 pub fn stack(
   income: Income,
   schedules: Schedules,
   relief: Money,
   losses: Income = Income {},
+  exempt: Income = Income {},
 ) -> List<Layer> {
   proved require income.cents() <= money.max_money.units and income.covers(losses)
+  proved require income.less(losses).covers(exempt)
 
-  spec taxable = max(income.cents() - losses.cents() - relief.units, 0)
+  spec rest = stack_left(income.less(losses), exempt)
+  spec taxable = max(rest.cents() - relief.units, 0)
   claim has_every_kind(result)
   claim losses_in(result) == losses
-  claim every layer in result { is_placed(layer, income, losses, schedules, relief.units) }
+  claim every layer in result {
+    is_placed(layer, income, losses, rest, schedules, relief.units)
+  }
+
   claim every cent: Int {
     slices_holding(result, cent) == if 0 <= cent < taxable { 1 } else { 0 }
   }
@@ -206,7 +229,7 @@ pub fn stack(
   for kind in Kind.all {
     amount = income.of_kind(kind)
     lost = losses.of_kind(kind)
-    left = amount - lost
+    left = amount - lost - exempt.of_kind(kind)
     from = money.excess(under, relief)
     to = money.excess(under + left, relief)
     slices = brackets.split(schedules.for_kind(kind), from, to)

@@ -54,6 +54,15 @@ test "what losses leave is stacked, and relief comes off the bottom of that" {
     == [(10, 4), (20, 0), (30, 30), (0, 0), (50, 1)]
 }
 
+test "what's exempt comes off its own kind before relief does, and those above slide down" {
+  income = Income { wages: 10, interest: 30, dividends: 40, gains: 50 }
+  exempt = Income { interest: 22, gains: 9 }
+  layers = stack(income, schedules, 15, losses: Income { gains: 1 }, exempt: exempt)
+  expect spans(layers) == "interest 0.00-3.00, dividends 3.00-43.00, gains 43.00-83.00"
+  expect layers.map(layer => (layer.income, layer.losses))
+    == [(10, 0), (0, 0), (30, 0), (40, 0), (50, 1)]
+}
+
 test "a total that doesn't fit is refused" {
   expect Income { wages: money.max_money, gains: 0.01 }.total() fails money.TooLarge {}
 }
