@@ -75,7 +75,7 @@ pub data Worksheet is Json {
   losses: List<LossLine>,
   income_after_losses: Money,
   allowances: List<AllowanceLine>,
-  total_allowances: Money,
+  total_allowances: Money,  // After withdrawal, used or not.
   expenses: List<ExpenseLine>,
   standard: Assessment,
   itemized: Assessment,
@@ -222,9 +222,9 @@ pub fn prepare(tables: Tables, filing: Filing, force: Method? = none) -> Workshe
   claim if succeeds {
     taken = stacking.losses_in(result.standard.layers)
     left = stacking.stack_left(filing.income, taken)
-    allowed = result.total_allowances.units
-    methods.is_assessed(result.standard, filing.income, taken, left, tables.brackets, allowed)
-      and methods.is_assessed(result.itemized, filing.income, taken, left, tables.brackets, allowed)
+    cents = result.total_allowances.units
+    methods.is_assessed(result.standard, filing.income, taken, left, tables.brackets, cents)
+      and methods.is_assessed(result.itemized, filing.income, taken, left, tables.brackets, cents)
   }
 
   // What's deducted is what the tables allow at the income after losses.
@@ -311,19 +311,24 @@ pub fn prepare(tables: Tables, filing: Filing, force: Method? = none) -> Workshe
   offset = losses.set_against(filing.income, tables.losses, filing.losses, filing.losses_carried_in)
   income_after_losses = total_income - offset.taken.total()
 
-  allowance_lines = allowances.allow(tables.allowances, income_after_losses)
-  total_allowances = money.sum(allowance_lines.map(line => line.allowed))
+  allowed = allowances.allow(tables.allowances, filing.income.less(offset.taken))
+  total_allowances = money.sum(allowed.lines.map(line => line.allowed))
+  general = allowances.general_total(allowed.lines)
   expenses = itemizing.itemize(filing.expenses, tables.itemized_deductions, income_after_losses)
   total_expenses = money.sum(expenses.map(line => line.allowed))
 
   standard = methods.assess(
-    filing.income, tables.brackets, tables.standard_deduction, total_allowances, offset.taken,
+    filing.income, tables.brackets, tables.standard_deduction, general, offset.taken,
+    allowed.exempt,
   )
-  itemized =
-    methods.assess(filing.income, tables.brackets, total_expenses, total_allowances, offset.taken)
+  itemized = methods.assess(
+    filing.income, tables.brackets, total_expenses, general, offset.taken, allowed.exempt,
+  )
 
-  standard_excess = standard.excess(total_allowances, income_after_losses)
-  itemized_excess = itemized.excess(total_allowances, income_after_losses)
+  // An allowance's unused part is left out, or a loss that cut the tax could be carried as well.
+  remaining = income_after_losses - allowed.exempt.total()
+  standard_excess = standard.excess(general, remaining)
+  itemized_excess = itemized.excess(general, remaining)
   method = methods.choose(
     standard.tax,
     itemized.tax,
@@ -348,7 +353,7 @@ pub fn prepare(tables: Tables, filing: Filing, force: Method? = none) -> Workshe
     total_income,
     losses: loss_lines,
     income_after_losses,
-    allowances: allowance_lines,
+    allowances: allowed.lines,
     total_allowances,
     expenses,
     standard,

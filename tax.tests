@@ -212,3 +212,129 @@ test "with losses too, more income never raises an allowance" (case: Case, extra
     for at, line in higher.allowances { expect line.allowed <= lower.allowances[at].allowed }
   }
 }
+
+const exempt_tables = Tables {
+  ..loss_tables,
+  itemized_deductions: Map.of_pairs([("charity", Deduction {})]),
+  losses: [Loss { name: "shares", against: :gains, limit: 3_000 }],
+  allowances: Map.of_pairs([
+    ("exempt", Allowance { amount: 3_000, against: :gains }),
+    ("savings", Allowance { amount: 1_000, against: :interest }),
+  ]),
+}
+
+fn spans(sheet: Worksheet) -> List<(IncomeKind, Money, Money)> {
+  layers = sheet.assessment(sheet.method).layers
+  layers.filter(layer => layer.from < layer.to).map(layer => (layer.kind, layer.from, layer.to))
+}
+
+fn unused(sheet: Worksheet) -> List<Money?> { sheet.allowances.map(line => line.unused) }
+
+test "an allowance for gains comes off gains" {
+  sheet = prepare(exempt_tables, Filing { income: Income { wages: 70_000, gains: 8_000 } })
+  expect spans(sheet) == [(:wages, 0, 60_000), (:gains, 60_000, 65_000)]
+  expect (sheet.method, sheet.tax, sheet.total_allowances) == (:standard, 8_750, 4_000)
+  expect unused(sheet) == [0, 1_000]
+}
+
+test "an allowance whose kind has no income saves nothing" {
+  sheet = prepare(exempt_tables, Filing { income: Income { wages: 70_000 } })
+  expect (sheet.method, sheet.standard.taxable, sheet.tax) == (:standard, 60_000, 8_000)
+  expect sheet.allowances.map(line => line.allowed) == [3_000, 1_000]
+  expect unused(sheet) == [3_000, 1_000]
+}
+
+test "the kinds above an exempt part slide down" {
+  income = Income { wages: 55_000, interest: 2_500, gains: 9_000 }
+  sheet = prepare(exempt_tables, Filing { income })
+  expect spans(sheet)
+    == [(:wages, 0, 45_000), (:interest, 45_000, 46_500), (:gains, 46_500, 52_500)]
+  expect (sheet.method, sheet.tax) == (:standard, 5_675)
+  expect unused(sheet) == [0, 0]
+}
+
+test "an allowance takes its own kind before the deduction does" {
+  income = Income { wages: 4_000, interest: 6_500, dividends: 20_000 }
+  sheet = prepare(exempt_tables, Filing { income })
+  expect spans(sheet) == [(:dividends, 0, 19_500)]
+  expect (sheet.method, sheet.tax) == (:standard, 1_950)
+  expect unused(sheet) == [3_000, 0]
+}
+
+test "an allowance takes only what losses left of its kind" {
+  sheet = prepare(exempt_tables, Filing {
+    income: Income { wages: 70_000, gains: 8_000 },
+    losses: amounts([("shares", 6_000)]),
+  })
+
+  expect unused(sheet) == [1_000, 1_000]
+  expect taken_by_kind(sheet) == [0, 0, 0, 0, 6_000]
+  expect (sheet.income_after_losses, sheet.standard.taxable) == (72_000, 60_000)
+  expect (sheet.method, sheet.tax) == (:standard, 8_000)
+  expect sheet.settlement.loss_carry_forward.is_empty()
+}
+
+test "allowances for one kind are withdrawn by all income, and go in the table's order" {
+  var listed = exempt_tables
+  withdrawal = Withdrawal { above: 80_000, percent: 50 }
+  listed.allowances["exempt"] = Allowance { amount: 3_000, withdrawal, against: :gains }
+  listed.allowances["founder"] = Allowance { amount: 2_000, against: :gains }
+  listed.allowances["personal"] = Allowance { amount: 4_000 }
+
+  sheet = prepare(listed, Filing { income: Income { wages: 79_000, gains: 3_000 } })
+  expect sheet.allowances.map(line => line.allowed) == [2_000, 1_000, 2_000, 4_000]
+  expect unused(sheet) == [0, 1_000, 1_000, none]
+  expect (sheet.total_allowances, sheet.standard.taxable) == (9_000, 65_000)
+  expect (sheet.method, sheet.tax) == (:standard, 9_000)
+}
+
+test "an allowance comes off its own kind under both methods" {
+  facts = Filing {
+    income: Income { wages: 70_000, gains: 8_000 },
+    expenses: amounts([("charity", 12_000)]),
+  }
+
+  sheet = prepare(exempt_tables, facts)
+  expect spans(sheet) == [(:wages, 0, 58_000), (:gains, 58_000, 63_000)]
+  expect (sheet.method, sheet.tax) == (:itemized, 8_350)
+  expect prepare(exempt_tables, facts, force: :standard).tax == 8_750
+}
+
+test "an unused allowance gives nothing back to a loss that cut the tax" {
+  facts = Filing { income: Income { wages: 13_000 }, losses: amounts([("shares", 3_000)]) }
+  expect prepare(exempt_tables, Filing { income: facts.income }).tax == 300
+
+  sheet = prepare(exempt_tables, facts)
+  expect (sheet.tax, sheet.losses[0].given_back, sheet.losses[0].carried) == (0, 0, 0)
+}
+
+test "the used part of an allowance frees the deduction, which gives that much back" {
+  sheet = prepare(exempt_tables, Filing {
+    income: Income { wages: 12_000, interest: 600 },
+    losses: amounts([("shares", 3_000)]),
+  })
+
+  expect unused(sheet) == [3_000, 400]
+  expect (sheet.tax, sheet.losses[0].given_back, sheet.losses[0].carried) == (0, 1_000, 1_000)
+}
+
+test "an allowance that a loss left no income for still expires" {
+  sheet = prepare(
+    Tables { ..exempt_tables, standard_deduction: 0 },
+    Filing { income: Income { interest: 1_000 }, losses: amounts([("shares", 400)]) },
+  )
+
+  expect unused(sheet) == [3_000, 400]
+  expect (sheet.tax, sheet.losses[0].against_other, sheet.losses[0].carried) == (0, 400, 0)
+}
+
+test "an unused allowance doesn't hide which method carries more loss" {
+  sheet = prepare(exempt_tables, Filing {
+    income: Income { wages: 12_000 },
+    expenses: amounts([("charity", 11_500)]),
+    losses: amounts([("shares", 3_000)]),
+  })
+
+  expect (sheet.standard.tax, sheet.itemized.tax) == (0, 0)
+  expect (sheet.method, sheet.losses[0].carried) == (:itemized, 2_500)
+}

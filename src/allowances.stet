@@ -1,13 +1,27 @@
 // Allowances, which are deducted under either method, and shrink as income rises.
 
 import ./money { Money, Percent }
+import ./stacking { Income, Kind }
 
-pub data Allowance { amount: Money, withdrawal: Withdrawal? = none }
+// With `against`, it comes off that kind of income alone, and otherwise off the bottom of the
+// stack.
+pub data Allowance { amount: Money, withdrawal: Withdrawal? = none, against: Kind? = none }
 
 // The allowance shrinks by this percentage of the income that's above the threshold.
 pub data Withdrawal { above: Money, percent: Percent }
 
-pub data AllowanceLine { name: Text, amount: Money, allowed: Money }
+// `allowed` is what the withdrawal leaves. Only an allowance with `against` has `unused`, which is
+// the part of that which its kind had no income for.
+pub data AllowanceLine {
+  name: Text,
+  amount: Money,
+  allowed: Money,
+  against: Kind? = none,
+  unused: Money? = none,
+}
+
+// A line for each allowance, and what those with `against` took together from each kind of income.
+pub data Allowed { lines: List<AllowanceLine>, exempt: Income }
 
 pub spec fn cents_left(allowance: Allowance, income: Int) -> Int {
   rule = allowance.withdrawal else return allowance.amount.units
@@ -44,13 +58,30 @@ pub spec fn is_allowed(
       == allowances.values().map(allowance => cents_left(allowance, income))
 }
 
-// Each allowance is withdrawn by itself, against the same income.
-pub fn allow(allowances: Map<Text, Allowance>, income: Money) -> List<AllowanceLine> {
-  claim is_allowed(result, allowances, income.units)
-  claim result.sum(line => line.allowed.units)
-    <= allowances.values().sum(allowance => allowance.amount.units)
+// `income` is what losses left. Each allowance is withdrawn by itself, against the whole of that.
+pub fn allow(allowances: Map<Text, Allowance>, income: Income) -> Allowed {
+  claim if succeeds { is_allowed(result.lines, allowances, income.cents()) }
+  claim if succeeds {
+    result.lines.sum(line => line.allowed.units)
+      <= allowances.values().sum(allowance => allowance.amount.units)
+  }
 
-  allowances.map((name, allowance) => {
-    AllowanceLine { name, amount: allowance.amount, allowed: allowance.left_at(income) }
-  })
+  total = income.total()
+  var lines = List<AllowanceLine>(), exempt = Income {}
+  for name, allowance in allowances {
+    allowed = allowance.left_at(total)
+    var line = AllowanceLine { name, amount: allowance.amount, allowed, against: allowance.against }
+    if allowance.against is some(kind) {
+      line.unused = allowed - stacking.take_from(kind, allowed, income, edit exempt)
+    }
+
+    lines.push(line)
+  }
+
+  Allowed { lines, exempt }
+}
+
+// The total of the allowances that belong to no one kind of income.
+pub fn general_total(lines: [AllowanceLine]) -> Money {
+  money.sum(lines.map(line => if line.against is none { line.allowed } else { 0 }))
 }

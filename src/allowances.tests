@@ -24,8 +24,25 @@ test "each allowance gets a line, in the table's order" {
     withdrawal: Withdrawal { above: 100_000, percent: 1 },
   }
 
-  expect allow(allowances, 110_000) == [
+  expect allow(allowances, Income { wages: 110_000 }).lines == [
     AllowanceLine { name: "personal", amount: 12_570, allowed: 7_570 },
     AllowanceLine { name: "age", amount: 900, allowed: 800 },
   ]
+}
+
+test "allowances for one kind take it in the table's order, and take no other" {
+  allowed = allow(
+    Map.of_pairs([
+      ("small", Allowance { amount: 30, against: :gains }),
+      ("general", Allowance { amount: 500 }),
+      ("large", Allowance { amount: 100, against: :gains }),
+      ("savings", Allowance { amount: 7, against: :interest }),
+      ("late", Allowance { amount: 1, against: :gains }),
+    ]),
+    Income { wages: 1_000, interest: 9, gains: 50.01 },
+  )
+
+  expect allowed.lines.map(line => line.unused) == [0, none, 79.99, 0, 1]
+  expect allowed.exempt == Income { interest: 7, gains: 50.01 }
+  expect general_total(allowed.lines) == 500
 }

@@ -61,8 +61,8 @@ pub fn assess(
 }
 
 // How far the deduction and the allowances go past the income that they come off.
-pub fn Assessment.excess(self, allowances: Money, income_after_losses: Money) -> Money {
-  money.excess(@deduction + allowances, income_after_losses)
+pub fn Assessment.excess(self, allowances: Money, income: Money) -> Money {
+  money.excess(@deduction + allowances, income)
 }
 
 // This compares taxes and not deductions. A larger deduction slides investment income down, and the
