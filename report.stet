@@ -31,9 +31,9 @@ fn columns(rows: [Row]) -> Text {
   unicode.format_table(rows, alignments)
 }
 
-fn row(label: Str, amounts: [Money]) -> Row {
-  ["  {label}"] + amounts.map(amount => amount.text().with_commas())
-}
+fn cell(amount: Money) -> Text { amount.text().with_commas() }
+
+fn row(label: Str, amounts: [Money]) -> Row { ["  {label}"] + amounts.map(amount => cell(amount)) }
 
 fn income_row(label: Str, amount: Money, after_losses: Money, taxable: Money) -> Row {
   row(label, [amount, amount - after_losses, after_losses, after_losses - taxable, taxable])
@@ -72,10 +72,24 @@ fn loss_rows(sheet: Worksheet) -> List<Row> {
   })
 }
 
+fn has_allowance_for_a_kind(sheet: Worksheet) -> Bool {
+  sheet.allowances.any(line => line.against is not none)
+}
+
+// The last three columns are left out if no allowance belongs to one kind of income.
 fn allowance_rows(sheet: Worksheet) -> List<Row> {
-  heading: Row = ["Allowances", "Full", "Withdrawn", "Allowed"]
+  shows_kinds = has_allowance_for_a_kind(sheet)
+  var heading: Row = ["Allowances", "Full", "Withdrawn", "Allowed"]
+  if shows_kinds { heading.append(["Against", "Unused", "Applied"]) }
   [heading] + sheet.allowances.map(line => {
-    row(line.name, [line.amount, line.amount - line.allowed, line.allowed])
+    var cells = row(line.name, [line.amount, line.amount - line.allowed, line.allowed])
+    if shows_kinds {
+      cells.push(line.against?.name else "any")
+      cells.push(line.unused.map(unused => cell(unused)) else "")
+      cells.push(cell(line.applied()))
+    }
+
+    cells
   })
 }
 
@@ -85,11 +99,12 @@ fn expense_rows(sheet: Worksheet) -> List<Row> {
 }
 
 fn method_rows(sheet: Worksheet) -> List<Row> {
-  var rows: List<Row> = [["Method", "Deduction", "Allowances", "Taxable", "Tax"]]
+  title = if has_allowance_for_a_kind(sheet) { "Allowances applied" } else { "Allowances" }
+  applied = sheet.allowances.sum(line => line.applied())
+  var rows: List<Row> = [["Method", "Deduction", title, "Taxable", "Tax"]]
   for method in Method.all {
     tried = sheet.assessment(method)
-    var cells =
-      row(method.name, [tried.deduction, sheet.total_allowances, tried.taxable, tried.tax])
+    var cells = row(method.name, [tried.deduction, applied, tried.taxable, tried.tax])
     if method == sheet.method {
       cells.push(if sheet.is_forced { "forced" } else { "chosen" })
     }

@@ -1,4 +1,6 @@
-import ./tax { Bracket, Credit, Filing, Income, Loss, Money, Percent, Schedules, Tables }
+import ./tax {
+  Allowance, Bracket, Credit, Filing, Income, Loss, Money, Percent, Schedules, Tables, Withdrawal,
+}
 
 const flat = Tables {
   brackets: Schedules { ordinary: [Bracket { from: 0, percent: 12.5 }] },
@@ -75,6 +77,34 @@ test "losses are shown, and are carried apart from a credit of the same name" {
       farm                          930.00
 
     """
+}
+
+test "an allowance's kind and unused part are shown, and only the rest counts for a method" {
+  withdrawal = Withdrawal { above: 1_000, percent: 10 }
+  tables = Tables {
+    ..flat,
+    allowances: Map.of_pairs([
+      ("exempt", Allowance { amount: 300, withdrawal, against: :gains }),
+      ("personal", Allowance { amount: 50 }),
+    ]),
+  }
+
+  shown = text(tax.prepare(tables, Filing { income: Income { wages: 1_000, gains: 200 } }))
+  expect shown.starts_with("""
+    Income     Amount  Deducted  Taxable
+      wages  1,000.00    150.00   850.00
+      gains    200.00    200.00     0.00
+      total  1,200.00    350.00   850.00
+
+    Allowances    Full  Withdrawn  Allowed  Against  Unused  Applied
+      exempt    300.00      20.00   280.00    gains   80.00   200.00
+      personal   50.00       0.00    50.00      any            50.00
+
+    Method      Deduction  Allowances applied  Taxable     Tax
+      standard     100.00              250.00   850.00  106.25  chosen
+      itemized       0.00              250.00   950.00  118.75
+
+    """)
 }
 
 test "a lost credit is shown, and its name can't forge a line" {

@@ -20,6 +20,9 @@ pub data AllowanceLine {
   unused: Money? = none,
 }
 
+// What goes toward lowering the taxable income.
+pub fn AllowanceLine.applied(self) -> Money { @allowed - (@unused else 0) }
+
 // A line for each allowance, and what those with `against` took together from each kind of income.
 pub data Allowed { lines: List<AllowanceLine>, exempt: Income }
 
