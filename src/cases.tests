@@ -31,6 +31,7 @@ pub data Case {
   standard: Cents,
   expenses: [CaseExpense?; 3],
   allowances: [CaseAllowance?; 2],
+  exemptions: [(Kind, CaseAllowance)?; 3],  // Allowances that belong to one kind.
   credits: [CaseCredit?; 4],
   losses: [CaseLoss?; 4],
   paid: Cents,
@@ -64,6 +65,11 @@ fn schedule_of(steps: Steps, unit: Unit) -> Schedule {
   listed
 }
 
+fn allowance_of(drawn: CaseAllowance, unit: Unit, against: Kind? = none) -> Allowance {
+  withdrawal = Withdrawal { above: money_of(drawn.above, unit), percent: percent_of(drawn.percent) }
+  Allowance { amount: money_of(drawn.amount, unit), withdrawal, against }
+}
+
 // Every amount is multiplied by `unit`, so those that met at an edge still do.
 pub fn inputs(case: Case, unit: Unit = 1) -> (Tables, Filing) {
   [wages, other, interest, dividends, gains] =
@@ -93,16 +99,14 @@ pub fn inputs(case: Case, unit: Unit = 1) -> (Tables, Filing) {
     }
   }
 
-  for at, listed in case.allowances {
-    allowance = listed else continue
-    withdrawal = Withdrawal {
-      above: money_of(allowance.above, unit),
-      percent: percent_of(allowance.percent),
+  // The two sorts of allowance alternate in the table.
+  for at, listed in case.exemptions {
+    if listed is some((kind, drawn)) {
+      tables.allowances["own {names[at]}"] = allowance_of(drawn, unit, kind)
     }
 
-    tables.allowances[names[at]] = Allowance {
-      amount: money_of(allowance.amount, unit),
-      withdrawal,
+    if at < case.allowances.size and case.allowances[at] is some(drawn) {
+      tables.allowances[names[at]] = allowance_of(drawn, unit)
     }
   }
 

@@ -92,9 +92,26 @@ fn with_given_back(lines: [LossLine], excess: Amount) -> List<LossLine> {
 
 fn carried_in_all(lines: [LossLine]) -> i128 { lines.sum(line => i128(line.carried.units)) }
 
+// Each allowance's line, and what those with `against` leave of each kind.
+fn exempted(tables: Tables, after_losses: [Money]) -> (List<AllowanceLine>, List<Money>) {
+  income = after_losses.sum()
+  var lines = List<AllowanceLine>(), left = copy after_losses
+  for name, allowance in tables.allowances {
+    withdrawn = allowance.withdrawal.map(rule => part(positive(income - rule.above), rule.percent))
+    allowed = positive(allowance.amount - (withdrawn else 0))
+    against = allowance.against
+    unused = against.map(kind => positive(allowed - left[Int(kind)]))
+    if against is some(kind) { left[Int(kind)] = positive(left[Int(kind)] - allowed) }
+    lines.push(AllowanceLine { name, amount: allowance.amount, allowed, against, unused })
+  }
+
+  (lines, left)
+}
+
 fn assessment(
   tables: Tables,
   filing: Filing,
+  after_losses: [Money],
   left: [Money],
   deduction: Money,
   allowed: Money,
@@ -117,7 +134,7 @@ fn assessment(
     layers.push(Layer {
       kind,
       income,
-      losses: income - left[at],
+      losses: income - after_losses[at],
       from,
       to: top,
       slices: slices(schedule, from, top),
@@ -165,29 +182,20 @@ fn credited(
 fn model(tables: Tables, filing: Filing, force: Method?) -> Worksheet {
   income = filing.income
   total_income = income.wages + income.other + income.interest + income.dividends + income.gains
-  (netted_lines, left) = netted(tables, filing)
-  after_losses = left.sum()
-  allowance_lines = tables.allowances.map((name, allowance) => {
-    withdrawn =
-      allowance.withdrawal.map(rule => part(positive(after_losses - rule.above), rule.percent))
-    AllowanceLine {
-      name,
-      amount: allowance.amount,
-      allowed: positive(allowance.amount - (withdrawn else 0)),
-    }
-  })
-
+  (netted_lines, by_kind) = netted(tables, filing)
+  after_losses = by_kind.sum()
+  (allowance_lines, left) = exempted(tables, by_kind)
   expenses = filing.expenses.map((name, spent) => {
     rule = tables.itemized_deductions.get(name) else panic("every drawn expense has a rule")
     over_floor = positive(spent - part(after_losses, rule.floor_percent))
     ExpenseLine { name, spent, allowed: min(over_floor, rule.cap else spent) }
   })
 
-  allowed = allowance_lines.sum(line => line.allowed)
-  standard = assessment(tables, filing, left, tables.standard_deduction, allowed)
-  itemized = assessment(tables, filing, left, expenses.sum(line => line.allowed), allowed)
-  standard_lines = with_given_back(netted_lines, standard.deduction + allowed - after_losses)
-  itemized_lines = with_given_back(netted_lines, itemized.deduction + allowed - after_losses)
+  allowed = allowance_lines.filter(line => line.against is none).sum(line => line.allowed)
+  standard = assessment(tables, filing, by_kind, left, tables.standard_deduction, allowed)
+  itemized = assessment(tables, filing, by_kind, left, expenses.sum(line => line.allowed), allowed)
+  standard_lines = with_given_back(netted_lines, standard.deduction + allowed - left.sum())
+  itemized_lines = with_given_back(netted_lines, itemized.deduction + allowed - left.sum())
   is_standard_best =
     (standard.tax, carried_in_all(itemized_lines)) <= (itemized.tax, carried_in_all(standard_lines))
   method: Method = force else if is_standard_best { :standard } else { :itemized }
@@ -199,7 +207,7 @@ fn model(tables: Tables, filing: Filing, force: Method?) -> Worksheet {
     losses: loss_lines,
     income_after_losses: after_losses,
     allowances: allowance_lines,
-    total_allowances: allowed,
+    total_allowances: allowance_lines.sum(line => line.allowed),
     expenses,
     standard,
     itemized,

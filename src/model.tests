@@ -1,7 +1,7 @@
 // Compares `prepare` with a slow model that handles one cent at a time, and calls none of the
 // library's functions.
 
-import ./cases { Case, CasePercent, Steps }
+import ./cases { Case, CaseAllowance, CasePercent, Steps }
 import ./methods { Method }
 import ../tax
 
@@ -11,6 +11,7 @@ data Answer {
   balance: Int,
   carried: List<(Text, Int)>,
   losses_carried: List<(Text, Int)>,
+  expired: List<Int>,  // Of each allowance that belongs to one kind.
 }
 
 // The cents that are left of each kind of income and of each loss. `takers` has the position of the
@@ -19,6 +20,10 @@ data Netted { income: [Int; 5], unused: [Int; 4], takers: List<Int> }
 
 fn rounded(cents: Int, percent: CasePercent) -> Int {
   (cents * percent.millionths() + 500_000) / 1_000_000
+}
+
+fn allowed_at(income: Int, allowance: CaseAllowance) -> Int {
+  max(0, allowance.amount - rounded(max(0, income - allowance.above), allowance.percent))
 }
 
 fn bracket_of(steps: Steps, position: Int) -> Int {
@@ -89,11 +94,20 @@ fn model_tax(case: Case, income: [Int], deducted: Int) -> Int {
 }
 
 fn model(case: Case) -> Answer {
-  netted = net(case)
+  var netted = net(case), expired = List<Int>()
   income = netted.income.sum()
-  allowed = case.allowances.filter_map(it => it).sum(allowance => {
-    max(0, allowance.amount - rounded(max(0, income - allowance.above), allowance.percent))
-  })
+  for listed in case.exemptions {
+    (kind, allowance) = listed else continue
+    var left = allowed_at(income, allowance)
+    while left > 0 and netted.income[Int(kind)] > 0 {
+      left -= 1
+      netted.income[Int(kind)] -= 1
+    }
+
+    expired.push(left)
+  }
+
+  allowed = case.allowances.filter_map(it => it).sum(allowance => allowed_at(income, allowance))
 
   itemized = case.expenses.filter_map(it => it).sum(expense => {
     min(max(0, expense.spent - rounded(income, expense.floor)), expense.cap else expense.spent)
@@ -124,7 +138,7 @@ fn model(case: Case) -> Answer {
     if left > 0 { losses_carried.push((cases.names[at], left)) }
   }
 
-  Answer { method, tax: due, balance: balance - case.paid, carried, losses_carried }
+  Answer { method, tax: due, balance: balance - case.paid, carried, losses_carried, expired }
 }
 
 test "prepare agrees with the model" (case: Case) {
@@ -137,5 +151,6 @@ test "prepare agrees with the model" (case: Case) {
     balance: settled.owed.units - settled.refund.units,
     carried: settled.carry_forward.map((name, amount) => (name, amount.units)),
     losses_carried: settled.loss_carry_forward.map((name, amount) => (name, amount.units)),
+    expired: sheet.allowances.filter_map(line => line.unused?.units),
   }
 }

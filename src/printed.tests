@@ -6,7 +6,7 @@ import ./money { Amount, Money, Rate }
 import ../report
 import ../tax { Worksheet }
 
-// `note` is a word after the figures, such as "chosen".
+// `note` is a word among the figures, such as "chosen".
 data Line { label: Text, figures: List<Amount>, rate: Rate? = none, note: Text = "" }
 
 // The lines under each heading. A heading's cells are joined by "|".
@@ -16,8 +16,10 @@ const income = "Income|Amount|Deducted|Taxable"
 const income_with_losses = "Income|Amount|Losses|After losses|Deducted|Taxable"
 const losses = "Losses|Available|Against own|Against other|Given back|Carried"
 const allowances = "Allowances|Full|Withdrawn|Allowed"
+const allowances_with_kinds = "Allowances|Full|Withdrawn|Allowed|Against|Unused|Applied"
 const expenses = "Expenses|Spent|Allowed"
 const methods = "Method|Deduction|Allowances|Taxable|Tax"
+const methods_with_kinds = "Method|Deduction|Allowances applied|Taxable|Tax"
 const brackets = "Brackets|From|To|Amount|Rate|Tax"
 const credits = "Credits|Available|Used|Unused"
 const outcome = "Result|Amount"
@@ -57,6 +59,7 @@ fn expected_page(sheet: Worksheet) -> List<(Text, List<Line>)> {
   used = if sheet.method == :standard { sheet.standard } else { sheet.itemized }
   settled = sheet.settlement
   has_losses = not sheet.losses.is_empty()
+  has_kinds = sheet.allowances.any(line => line.against is not none)
 
   var income_lines = used.layers.filter(layer => layer.income != 0).map(layer => {
     income_line(
@@ -82,16 +85,26 @@ fn expected_page(sheet: Worksheet) -> List<(Text, List<Line>)> {
   })
 
   allowance_lines = sheet.allowances.map(line => {
-    Line { label: line.name, figures: [line.amount, line.amount - line.allowed, line.allowed] }
+    figures: List<Amount> = [line.amount, line.amount - line.allowed, line.allowed]
+    match (line.against, line.unused) {
+      (some(kind), some(unused)) => Line {
+        label: line.name,
+        figures: figures + [unused, line.allowed - unused],
+        note: kind.name,
+      }
+      _ if has_kinds => Line { label: line.name, figures: figures + [line.allowed], note: "any" }
+      else => Line { label: line.name, figures }
+    }
   })
 
   expense_lines =
     sheet.expenses.map(line => Line { label: line.name, figures: [line.spent, line.allowed] })
 
+  applied = sheet.total_allowances - sheet.allowances.filter_map(line => line.unused).sum()
   mark = if sheet.is_forced { "forced" } else { "chosen" }
   method_lines = [("standard", sheet.standard), ("itemized", sheet.itemized)].map(
     ((label, tried)) => {
-      figures: List<Amount> = [tried.deduction, sheet.total_allowances, tried.taxable, tried.tax]
+      figures: List<Amount> = [tried.deduction, applied, tried.taxable, tried.tax]
       Line { label, figures, note: if label == sheet.method.name { mark } else { "" } }
     }
   )
@@ -127,9 +140,9 @@ fn expected_page(sheet: Worksheet) -> List<(Text, List<Line>)> {
   sections: List<(Text, List<Line>)> = [
     (if has_losses { income_with_losses } else { income }, income_lines),
     (losses, loss_lines),
-    (allowances, allowance_lines),
+    (if has_kinds { allowances_with_kinds } else { allowances }, allowance_lines),
     (expenses, expense_lines),
-    (methods, method_lines),
+    (if has_kinds { methods_with_kinds } else { methods }, method_lines),
     (brackets, bracket_lines),
     (credits, credit_lines),
     (outcome, outcome_lines),
@@ -165,9 +178,20 @@ fn line_named(lines: [Line], label: Str) -> Line {
   lines.first_where(line => line.label == label) else panic("no line is labeled {label}")
 }
 
+fn allowances_on(page: Page) -> List<Line> {
+  page.get(allowances_with_kinds) else lines_under(page, allowances)
+}
+
+fn methods_on(page: Page) -> List<Line> {
+  lines_under(page, if page.has(allowances_with_kinds) { methods_with_kinds } else { methods })
+}
+
+// An allowance's last figure is what's applied, with or without the columns about kinds.
+fn total_applied(lines: [Line]) -> Amount { lines.sum(line => line.figures[line.figures.size - 1]) }
+
 // The line of the method that's marked as chosen or forced.
 fn marked_method(page: Page) -> Line {
-  marked = lines_under(page, methods).filter(line => line.note != "")
+  marked = methods_on(page).filter(line => line.note != "")
   expect marked.size == 1
   marked[0]
 }
@@ -197,7 +221,7 @@ fn expect_losses_add_up(page: Page) {
   expect total.figures[1] == column_total(listed, 1) + column_total(listed, 2)
 
   method = marked_method(page)
-  excess = max(method.figures[0] + method.figures[1] - total.figures[2], 0)
+  excess = max(method.figures[1] - total.figures[2] + method.figures[0], 0)
   expect column_total(listed, 3) == min(excess, column_total(listed, 2))
 }
 
@@ -206,18 +230,36 @@ fn expect_income_adds_up(page: Page) {
   kinds = income_to_tax(page).filter(line => line.label != "total")
   for column in 0..3 { expect column_total(kinds, column) == total.figures[column] }
 
-  for line in income_to_tax(page) + lines_under(page, allowances) + lines_under(page, credits) {
+  for line in income_to_tax(page) + allowances_on(page) + lines_under(page, credits) {
     expect line.figures[0] == line.figures[1] + line.figures[2]
   }
 
-  tried = lines_under(page, methods)
+  tried = methods_on(page)
   expect line_named(tried, "itemized").figures[0] == column_total(lines_under(page, expenses), 1)
   for line in tried {
-    expect line.figures[1] == column_total(lines_under(page, allowances), 2)
+    expect line.figures[1] == total_applied(allowances_on(page))
     expect line.figures[2] == max(total.figures[0] - line.figures[0] - line.figures[1], 0)
   }
 
   expect marked_method(page).figures[2] == total.figures[2]
+}
+
+// Each kind's "Deducted" is what its own allowances took, and then its share of the rest.
+fn expect_allowances_add_up(page: Page) {
+  listed = lines_under(page, allowances_with_kinds)
+  for line in listed { expect line.figures[2] == line.figures[3..].sum() }
+
+  method = marked_method(page)
+  own_in_all = total_applied(listed.filter(line => line.note != "any"))
+  var rest = method.figures[1] - own_in_all + method.figures[0]
+  for kind in income_to_tax(page).filter(line => line.label != "total") {
+    own = total_applied(listed.filter(line => line.note == kind.label))
+    expect own <= kind.figures[0]
+
+    share = min(rest, kind.figures[0] - own)
+    expect kind.figures[1] == own + share
+    rest -= share
+  }
 }
 
 fn expect_brackets_add_up(page: Page) {
@@ -262,6 +304,7 @@ test "the printed figures add up" (case: Case, unit: Unit) {
     page = Map.of_pairs(read_page(report.text(tax.prepare(tables, filing, case.force))))
     expect_losses_add_up(page)
     expect_income_adds_up(page)
+    expect_allowances_add_up(page)
     expect_brackets_add_up(page)
     expect_outcome_adds_up(page)
   }
