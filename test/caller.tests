@@ -74,6 +74,14 @@ test "a caller can give losses, and take their lines" {
   expect sheet.settlement.loss_carry_forward == Map.of_pairs([("shares", Money(7))])
 }
 
+test "a caller can give an allowance a kind, and take its unused part" {
+  listed: Map<Text, Allowance> =
+    Map.of_pairs([("exempt", Allowance { amount: 5, against: IncomeKind.gains })])
+  filing = Filing { income: Income { wages: 1_000, gains: 2 } }
+  expect tax.prepare(Tables { ..tables, allowances: listed }, filing).allowances
+    == [AllowanceLine { name: "exempt", amount: 5, allowed: 5, against: :gains, unused: 3 }]
+}
+
 test "a caller can check values from outside without a panic" {
   expect Money.of(Amount.units(-1)) is none
   expect Percent.of(Rate.units(1_000_001)) is none

@@ -80,6 +80,31 @@ echo "{\"income\": {\"wages\": 1}, \"losses\": {\"l0\": $most, \"l1\": $most}}" 
 "$PROGRAM" loss_tables loss_filing > out
 [ "$(grep -cE '^  l[01] +92,233,720,368,547,758\.07$' out)" = 2 ]
 
+# The first half of these allowances use up the gains, and the others take nothing from wages.
+cat > exempt_tables <<END
+{
+  "brackets": {"ordinary": [{"from": 0, "percent": 10}]},
+  "allowances": {$(repeat '"a%d": {"amount": 2, "against": "gains"}')}
+}
+END
+echo '{"income": {"wages": 200000, "gains": 99999}}' > exempt_filing
+"$PROGRAM" exempt_tables exempt_filing > out
+expect_line '^  a49999 +2\.00 +0\.00 +2\.00 +gains +1\.00 +1\.00$'
+expect_line '^  standard +0\.00 +99,999\.00 +200,000\.00 +20,000\.00  chosen$'
+"$PROGRAM" exempt_tables exempt_filing --json > out
+[ "$(grep -c '"unused": 2\.00' out)" = $((count / 2)) ]
+
+# The deduction and what this allowance takes are together more than any one amount can hold.
+cat > exempt_tables <<END
+{
+  "brackets": {"ordinary": [{"from": 0, "percent": 10}]},
+  "standard_deduction": $most,
+  "allowances": {"all": {"amount": $most, "against": "gains"}}
+}
+END
+"$PROGRAM" exempt_tables exempt_filing > out
+expect_line '^  all .* gains +92,233,720,368,447,759\.07 +99,999\.00$'
+
 # The reader leaves partway through, since this worksheet is far larger than a pipe holds.
 { "$PROGRAM" tables filing 2> errors || echo $? > code; } | head -n 1 > out
 [ "$(cat code)" = 2 ]

@@ -318,3 +318,39 @@ test "a mistake in the tables' losses is named" with scenarios {
   )
   expect_refusal("tables", loss_tables.replace(right, wrong), "tables: {message}")
 }
+
+const exempt_tables: Str = embed "../../example/allowances/tables.json"
+const exempt_filing: Str = embed "../../example/allowances/filing.json"
+const exempt_worksheet: Str = embed "../../example/allowances/worksheet.txt"
+
+test "the README's allowances for one kind of income" with scenarios {
+  with_example(() => {
+    write_file("tables", exempt_tables)
+    write_file("filing", exempt_filing)
+    expect run_command("tables filing") == CommandResult { stdout: exempt_worksheet }
+
+    printed = run_command("tables filing --json").stdout.words().list().join("")
+    expect printed.contains(
+      `"allowances":[{"name":"exempt","amount":3000.00,"allowed":3000.00,"against":"gains",`
+        + `"unused":0.00},{"name":"savings","amount":1000.00,"allowed":1000.00,`
+        + `"against":"interest","unused":1000.00}],"total_allowances":4000.00,`
+    )
+    expect printed.contains(`{"kind":"gains","income":8000.00,"losses":0.00,"from":60000.00,`)
+  })
+}
+
+test "an allowance against what's no kind of income is refused" with scenarios {
+  wrong = each(`"rent"`, `"Gains"`, `""`, `"any"`, `4`, `["gains"]`)
+  expect_refusal(
+    "tables",
+    exempt_tables.replace(`"interest"`, wrong),
+    `tables: "allowances.*.against, line 9": must be wages, other, interest, dividends or gains`,
+  )
+}
+
+test "an allowance against null is one with no kind" with scenarios {
+  with_example(() => {
+    write_file("tables", example_tables.replace(`"withdrawal"`, `"against": null, "withdrawal"`))
+    expect run_command("tables filing --json") == CommandResult { stdout: example_json }
+  })
+}

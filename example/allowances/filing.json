@@ -1,0 +1,1 @@
+{"income": {"wages": 70000, "gains": 8000}}
