@@ -172,10 +172,12 @@ spec fn cents_in_all(tables: Tables, filing: Filing) -> Int {
     + tables.losses.sum(loss => losses.cents_available(loss, filed_losses(filing)))
 }
 
-// How far a method's deduction and the allowances go past the income after losses.
+// How far a method's deduction and the allowances go past the income after losses. An allowance's
+// unused part doesn't count.
 spec fn cents_in_excess(sheet: Worksheet, method: Method) -> Int {
   deduction = if method == :standard { sheet.standard.deduction } else { sheet.itemized.deduction }
-  max(deduction.units + sheet.total_allowances.units - sheet.income_after_losses.units, 0)
+  applied = allowances.cents_applied(sheet.allowances)
+  max(deduction.units + applied - sheet.income_after_losses.units, 0)
 }
 
 spec fn cents_given_back(sheet: Worksheet, method: Method) -> Int {
@@ -221,10 +223,24 @@ pub fn prepare(tables: Tables, filing: Filing, force: Method? = none) -> Workshe
   // Under each method, every taxable cent is in one bracket, at its kind's place in the stack.
   claim if succeeds {
     taken = stacking.losses_in(result.standard.layers)
-    left = stacking.stack_left(filing.income, taken)
-    cents = result.total_allowances.units
-    methods.is_assessed(result.standard, filing.income, taken, left, tables.brackets, cents)
-      and methods.is_assessed(result.itemized, filing.income, taken, left, tables.brackets, cents)
+    left = allowances.remaining(stacking.stack_left(filing.income, taken), result.allowances)
+    relief = allowances.cents_general(result.allowances)
+    methods.is_assessed(result.standard, filing.income, taken, left, tables.brackets, relief)
+      and methods.is_assessed(result.itemized, filing.income, taken, left, tables.brackets, relief)
+  }
+
+  // Allowances for a kind take what losses left of it, in the table's order.
+  claim if succeeds {
+    taken = stacking.losses_in(result.standard.layers)
+    allowances.is_used_in_order(result.allowances, stacking.stack_left(filing.income, taken))
+      and allowances.is_within_kinds(result.allowances, stacking.stack_left(filing.income, taken))
+  }
+
+  // Under each method, the lines add up from the income after losses to the taxable amount.
+  claim if succeeds {
+    rest = result.income_after_losses.units - allowances.cents_applied(result.allowances)
+    result.standard.taxable.units == max(rest - result.standard.deduction.units, 0)
+      and result.itemized.taxable.units == max(rest - result.itemized.deduction.units, 0)
   }
 
   // What's deducted is what the tables allow at the income after losses.
@@ -242,6 +258,7 @@ pub fn prepare(tables: Tables, filing: Filing, force: Method? = none) -> Workshe
   // The lines that are shown agree with the totals that were used.
   claim if succeeds {
     result.total_income.units == income
+      and result.total_allowances.units == result.allowances.sum(line => line.allowed.units)
       and allowances.is_allowed(
         result.allowances, tables.allowances, result.income_after_losses.units,
       )
@@ -277,6 +294,13 @@ pub fn prepare(tables: Tables, filing: Filing, force: Method? = none) -> Workshe
         == tables.losses.sum(loss => losses.cents_available(loss, filed))
           - taken
           + cents_given_back(result, result.method)
+  }
+
+  // Nothing is given back to a loss while any income is taxable, whatever allowances went unused.
+  claim if succeeds {
+    every line in result.losses {
+      line.given_back == 0 or result.assessment(result.method).taxable == 0
+    }
   }
 
   // No loss goes past its limit, or takes a kind of income below zero.
@@ -379,4 +403,41 @@ pub proof fn forcing_never_pays(tables: Tables, filing: Filing, forced: Method) 
   settling.less_tax_is_no_worse(
     free.credits, bound.credits, tables.credits, filing.carried_in, free.tax.units, bound.tax.units,
   )
+}
+
+// A kind's own allowances take no more than losses left of it. All else that's deducted from it is
+// covered by the method's deduction and the allowances that have no kind.
+spec fn keeps_kinds_apart(assessment: Assessment, lines: [AllowanceLine]) -> Bool {
+  every layer in assessment.layers {
+    own = allowances.cents_applied_to(lines, layer.kind)
+    deducted = layer.income.units - layer.losses.units - (layer.to.units - layer.from.units)
+    0 <= own <= layer.income.units - layer.losses.units
+      and own <= deducted <= own + assessment.deduction.units + allowances.cents_general(lines)
+  }
+}
+
+// No allowance takes its kind below zero, or comes off another kind.
+pub proof fn allowances_keep_to_their_kinds(tables: Tables, filing: Filing, force: Method?) {
+  require prepare(tables, filing, force) succeeds
+
+  spec sheet = prepare(tables, filing, force)
+  claim keeps_kinds_apart(sheet.standard, sheet.allowances)
+  claim keeps_kinds_apart(sheet.itemized, sheet.allowances)
+}
+
+// If no allowance has a kind, the whole total comes off the bottom of what losses left, and counts
+// toward giving back to them.
+pub proof fn no_kinds_no_difference(tables: Tables, filing: Filing, force: Method?) {
+  require prepare(tables, filing, force) succeeds
+  require every allowance in tables.allowances.values() { allowance.against is none }
+
+  spec sheet = prepare(tables, filing, force)
+  spec taken = stacking.losses_in(sheet.standard.layers)
+  spec left = stacking.stack_left(filing.income, taken)
+  spec total = sheet.total_allowances.units
+  claim methods.is_assessed(sheet.standard, filing.income, taken, left, tables.brackets, total)
+  claim methods.is_assessed(sheet.itemized, filing.income, taken, left, tables.brackets, total)
+  claim allowances.cents_applied(sheet.allowances) == total
+
+  allowances.all_general(sheet.allowances, tables.allowances, left)
 }

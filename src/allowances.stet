@@ -1,7 +1,7 @@
 // Allowances, which are deducted under either method, and shrink as income rises.
 
 import ./money { Money, Percent }
-import ./stacking { Income, Kind }
+import ./stacking { Income, Kind, Stack }
 
 // With `against`, it comes off that kind of income alone, and otherwise off the bottom of the
 // stack.
@@ -49,7 +49,8 @@ pub proof fn shrinks_gradually(allowance: Allowance, lower: Money, higher: Money
   claim allowance.left_at(lower) - allowance.left_at(higher) <= higher - lower
 }
 
-// There's a line for each allowance, in the table's order, with its full amount and what's left.
+// There's a line for each allowance, in the table's order, with its kind, its full amount and
+// what's left.
 pub spec fn is_allowed(
   lines: [AllowanceLine],
   allowances: Map<Text, Allowance>,
@@ -57,21 +58,102 @@ pub spec fn is_allowed(
 ) -> Bool {
   lines.map(line => line.name) == allowances.keys()
     and lines.map(line => line.amount) == allowances.values().map(allowance => allowance.amount)
+    and lines.map(line => line.against) == allowances.values().map(allowance => allowance.against)
     and lines.map(line => line.allowed.units)
       == allowances.values().map(allowance => cents_left(allowance, income))
 }
 
+pub spec fn cents_general(lines: [AllowanceLine]) -> Int {
+  lines.sum(line => if line.against is none { line.allowed.units } else { 0 })
+}
+
+pub spec fn cents_against(lines: [AllowanceLine], kind: Kind) -> Int {
+  lines.sum(line => if line.against == kind { line.allowed.units } else { 0 })
+}
+
+spec fn cents_applied_by(line: AllowanceLine) -> Int {
+  line.allowed.units - if line.unused is some(unused) { unused.units } else { 0 }
+}
+
+// All that's allowed, less what the lines say is unused.
+pub spec fn cents_applied(lines: [AllowanceLine]) -> Int {
+  lines.sum(line => cents_applied_by(line))
+}
+
+pub spec fn cents_applied_to(lines: [AllowanceLine], kind: Kind) -> Int {
+  lines.sum(line => if line.against == kind { cents_applied_by(line) } else { 0 })
+}
+
+// What remains of each kind once its own allowances have taken all that they can.
+pub spec fn remaining(income: Stack, lines: [AllowanceLine]) -> Stack {
+  Stack {
+    wages: max(income.wages - cents_against(lines, :wages), 0),
+    other: max(income.other - cents_against(lines, :other), 0),
+    interest: max(income.interest - cents_against(lines, :interest), 0),
+    dividends: max(income.dividends - cents_against(lines, :dividends), 0),
+    gains: max(income.gains - cents_against(lines, :gains), 0),
+  }
+}
+
+// Each allowance for a kind takes all that it can of what those before it left of that kind, and
+// the rest is unused. No other has an unused part.
+pub spec fn is_used_in_order(lines: [AllowanceLine], income: Stack) -> Bool {
+  every at, line in lines {
+    if line.against is some(kind) {
+      room = max(income.of_kind(kind) - cents_against(lines[..at], kind), 0)
+      line.unused is some(unused) and unused.units == max(line.allowed.units - room, 0)
+    } else {
+      line.unused is none
+    }
+  }
+}
+
+// What the lines say was applied to each kind is all that's allowed against it, or else all of it.
+pub spec fn is_within_kinds(lines: [AllowanceLine], income: Stack) -> Bool {
+  every kind: Kind {
+    0 <= cents_applied_to(lines, kind) == min(cents_against(lines, kind), income.of_kind(kind))
+  }
+}
+
 // `income` is what losses left. Each allowance is withdrawn by itself, against the whole of that.
 pub fn allow(allowances: Map<Text, Allowance>, income: Income) -> Allowed {
+  spec whole = stacking.stack_left(income, Income {})
+  claim fails == (income.cents() > money.max_money.units)
   claim if succeeds { is_allowed(result.lines, allowances, income.cents()) }
   claim if succeeds {
     result.lines.sum(line => line.allowed.units)
       <= allowances.values().sum(allowance => allowance.amount.units)
   }
 
+  claim if succeeds {
+    result.lines.sum(line => line.allowed.units)
+      == allowances.values().sum(allowance => cents_left(allowance, income.cents()))
+  }
+
+  claim if succeeds {
+    is_used_in_order(result.lines, whole) and is_within_kinds(result.lines, whole)
+  }
+
+  claim if succeeds {
+    income.covers(result.exempt)
+      and stacking.stack_left(income, result.exempt) == remaining(whole, result.lines)
+  }
+
+  claim if succeeds {
+    cents_applied(result.lines) == cents_general(result.lines) + result.exempt.cents()
+  }
+
   total = income.total()
   var lines = List<AllowanceLine>(), exempt = Income {}
   for name, allowance in allowances {
+    invariant is_used_in_order(lines, whole)
+    invariant income.covers(exempt)
+      and stacking.stack_left(income, exempt) == remaining(whole, lines)
+    invariant cents_applied(lines) == cents_general(lines) + exempt.cents()
+    invariant every kind: Kind {
+      cents_applied_to(lines, kind) == stacking.cents_of_kind(exempt, kind)
+    }
+
     allowed = allowance.left_at(total)
     var line = AllowanceLine { name, amount: allowance.amount, allowed, against: allowance.against }
     if allowance.against is some(kind) {
@@ -86,5 +168,21 @@ pub fn allow(allowances: Map<Text, Allowance>, income: Income) -> Allowed {
 
 // The total of the allowances that belong to no one kind of income.
 pub fn general_total(lines: [AllowanceLine]) -> Money {
-  money.sum(lines.map(line => if line.against is none { line.allowed } else { 0 }))
+  proved require lines.sum(line => line.allowed.units) <= money.max_money.units
+
+  claim result.units == cents_general(lines) <= lines.sum(line => line.allowed.units)
+
+  lines.sum(line => if line.against is none { line.allowed } else { 0 })
+}
+
+pub proof fn all_general(lines: [AllowanceLine], allowances: Map<Text, Allowance>, income: Stack) {
+  require lines.map(line => line.against) == allowances.values().map(allowance => allowance.against)
+  require every allowance in allowances.values() { allowance.against is none }
+  require is_used_in_order(lines, income)
+
+  claim every kind: Kind { cents_against(lines, kind) == 0 }
+  claim cents_general(lines) == lines.sum(line => line.allowed.units)
+  claim cents_applied(lines) == lines.sum(line => line.allowed.units)
+
+  prove every line in lines { line.against is none and line.unused is none }
 }

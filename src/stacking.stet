@@ -115,15 +115,15 @@ spec fn schedule_for(schedules: Schedules, kind: Kind) -> [Bracket] {
   schedules.ordinary
 }
 
-// The cents that are stacked under a kind, and the cents of the kind itself.
-spec fn cents_under_and_in(left: Stack, kind: Kind) -> (Int, Int) {
+// The cents of income that are stacked under a kind.
+spec fn cents_under(left: Stack, kind: Kind) -> Int {
   earned = left.wages + left.other
   match kind {
-    :wages => (0, left.wages)
-    :other => (left.wages, left.other)
-    :interest => (earned, left.interest)
-    :dividends => (earned + left.interest, left.dividends)
-    :gains => (earned + left.interest + left.dividends, left.gains)
+    :wages => 0
+    :other => left.wages
+    :interest => earned
+    :dividends => earned + left.interest
+    :gains => earned + left.interest + left.dividends
   }
 }
 
@@ -140,6 +140,16 @@ pub spec fn Income.covers(self, losses: Income) -> Bool {
 pub spec data Stack { wages: Int, other: Int, interest: Int, dividends: Int, gains: Int }
 
 pub spec fn Stack.cents(self) -> Int { @wages + @other + @interest + @dividends + @gains }
+
+pub spec fn Stack.of_kind(self, kind: Kind) -> Int {
+  match kind {
+    :wages => @wages
+    :other => @other
+    :interest => @interest
+    :dividends => @dividends
+    :gains => @gains
+  }
+}
 
 pub spec fn stack_left(income: Income, taken: Income) -> Stack {
   Stack {
@@ -161,12 +171,12 @@ pub spec fn is_placed(
   schedules: Schedules,
   relief: Int,
 ) -> Bool {
-  (under, own) = cents_under_and_in(left, layer.kind)
+  under = cents_under(left, layer.kind)
   schedule = schedule_for(schedules, layer.kind)
   layer.income.units == cents_of_kind(income, layer.kind)
     and layer.losses.units == cents_of_kind(losses, layer.kind)
     and layer.from.units == max(under - relief, 0)
-    and layer.to.units == max(under + own - relief, 0)
+    and layer.to.units == max(under + left.of_kind(layer.kind) - relief, 0)
     and brackets.is_cut_only_at_edges(layer.slices, schedule)
     and every slice in layer.slices {
       layer.from <= slice.from and slice.to <= layer.to and brackets.is_taxed_by(slice, schedule)
