@@ -20,7 +20,7 @@ Amounts have at most two decimal places, and can't be negative, so a loss is giv
 | `brackets` | The `ordinary` schedule, and any separate ones for `interest`, `dividends` and `gains`. Each is a rising list of `{from, percent}` that starts from 0. |
 | `standard_deduction` | An amount. |
 | `itemized_deductions` | A rule for each kind of expense. Only the part above `floor_percent` of the income after losses counts, and then only up to `cap`. Both are optional. |
-| `allowances` | Each has an `amount`. With a `withdrawal`, it shrinks by `percent` of the income after losses that's `above` a threshold. They apply under both methods. |
+| `allowances` | Each has an `amount`. With a `withdrawal`, it shrinks by `percent` of the income after losses that's `above` a threshold. They apply under both methods. With `against`, which names a kind of income, one comes off [that kind alone](#an-allowance-for-one-kind-of-income). |
 | `credits` | A list of `{name, kind, amount}`, in the order of use. The unused part of a `refundable` credit is paid out, that of a `nonrefundable` one is carried forward, and that of an `expiring` one is lost. |
 | `losses` | A list of `{name, against, limit}`, in the order of use. `against` is the loss's own kind of income. `limit` is the most that it may take from other kinds in a year, and if it's left out there's no limit. |
 
@@ -42,7 +42,7 @@ Amounts have at most two decimal places, and can't be negative, so a loss is giv
 1. In the table's order, each loss takes all that it can from its own kind.
 2. Then, in the same order, the rest of each takes up to its limit from the remaining income, from the bottom of the stack up.
 3. The income after losses withdraws allowances, sets the floors of expenses, and is stacked in the brackets.
-4. If the method's deduction and the allowances exceed that income, the excess is given back to the losses, last listed first. Each gets at most what it took in step 2. This changes no income, allowance, floor or tax.
+4. If the method's deduction and the allowances exceed that income, the excess is given back to the losses, last listed first. An allowance's unused part doesn't count toward it. Each gets at most what it took in step 2. This changes no income, allowance, floor or tax.
 5. What a loss didn't take, or was given back, is carried forward, with no end date.
 
 If both methods give the same tax, the one that carries more loss is chosen, and then the standard deduction.
@@ -67,6 +67,34 @@ The loss takes all 4,000 of the gains and 3,000 of the wages, and the tax is 5,4
     }
 
 All 3,500 comes off the gains, the tax is 5,525, and nothing is carried ([worksheet](example/losses/year2.txt)).
+
+## An allowance for one kind of income
+
+An allowance's `against` may be `wages`, `other`, `interest`, `dividends` or `gains`, and any other name is refused.
+
+1. It's withdrawn as any allowance is, by the income after losses of every kind. It doesn't change that income, or the floors of expenses.
+2. What's allowed comes off what losses left of its kind. Several for one kind go in the table's order.
+3. The part that its kind has no income for is unused, and expires.
+4. The method's deduction and the other allowances then come off the bottom of what remains. The stack has no gaps, so the kinds above slide down.
+
+[These tables](example/allowances/tables.json) have a standard deduction of 10,000, and:
+
+    "allowances": {
+      "exempt": {"amount": 3000, "against": "gains"},
+      "savings": {"amount": 1000, "against": "interest"}
+    }
+
+With wages of 70,000 and gains of 8,000, `exempt` comes off the gains, and `savings` finds no interest:
+
+    tmp/income-tax example/allowances/tables.json example/allowances/filing.json
+
+    Allowances      Full  Withdrawn   Allowed   Against    Unused   Applied
+      exempt    3,000.00       0.00  3,000.00     gains      0.00  3,000.00
+      savings   1,000.00       0.00  1,000.00  interest  1,000.00      0.00
+
+So 78,000, less the deduction and the 3,000 that's applied, leaves 65,000 taxable, and the tax is 8,750 ([worksheet](example/allowances/worksheet.txt)). The last three columns are printed only if some allowance has `against`. One without it is then shown as against `any`, and all that's allowed of it is applied.
+
+In JSON, `allowed` and `total_allowances` are the amounts after withdrawal, used or not. Only the line of an allowance with `against` also has `against` and `unused`. A layer's `income` and `losses` don't reflect allowances.
 
 ## The library
 
@@ -98,12 +126,14 @@ Pass `force: :standard` or `force: :itemized` to choose the method. `prepare` fa
 For all tables and filings, of the worksheet that `prepare` returns:
 
 - A forced method is used, and is marked as forced. Otherwise the method is the one that gives less tax, and a tie is broken as above. Forcing a method never leaves you owing less, getting more back or carrying more loss in all.
-- Each loss takes and is given back just what the steps above say. Every cent of it is used once or carried, and `loss_carry_forward` has exactly the carried amounts that aren't zero.
+- Each loss takes and is given back just what the steps above say. Nothing is given back while any income is taxable. Every cent of a loss is used once or carried, and `loss_carry_forward` has exactly the carried amounts that aren't zero.
 - No loss takes more than its limit from other kinds, and no kind of income goes below zero. Income falls by exactly what the losses took.
 - Every taxable cent is in exactly one line of the brackets, and each line lies within one bracket and is taxed at its rate, to the nearest cent. A kind of income has one line for each bracket that it reaches, from the lowest. The tax is the sum of the lines.
 - Interest, dividends and gains each use their own schedule if the tables give one. All other income uses the ordinary schedule.
-- Each kind of income is there once, with its full amount, even if none of it is taxable. What losses leave of them is stacked in the order above, and deductions come off the bottom.
-- Allowances and itemized deductions are what the tables allow at your income after losses, and each has a line with its name and its full amount. An allowance never rises with that income, goes below zero, or falls by more than the extra income.
+- Each kind of income is there once, with its full amount, even if none of it is taxable. What losses and their own allowances leave of them is stacked in the order above, and the deduction and the other allowances come off the bottom.
+- Allowances and itemized deductions are what the tables allow at your income after losses, and each has a line with its name and its full amount. What's allowed of an allowance never rises with that income, goes below zero, or falls by more than the extra income.
+- An allowance with `against` takes all that it can of what losses and the allowances before it left of its kind, and its line shows the kind and the unused rest. It's never taken off another kind, and never takes its own below zero.
+- Under each method, the taxable amount is the income after losses, less the deduction and the allowances apart from their unused parts, and is never below zero. If no allowance has `against`, nothing is unused, and the whole of `total_allowances` comes off the bottom.
 - Each credit pays all that it can of the tax left by those before it. Exactly the unused parts of the nonrefundable ones are carried forward.
 - The tax after credits, the credits paid out, and what's owed or refunded follow exactly from the credits' lines and from what you paid, which is recorded as you gave it.
 - A refund is never more than what you paid plus this year's refundable credits, and you never owe more than your income.
@@ -113,8 +143,8 @@ For all tables and filings, of the worksheet that `prepare` returns:
 
 **Only tested:** the proofs start at the `Tables` and `Filing` that `prepare` is given, and stop at the `Worksheet` that it returns. So they don't cover these:
 
-- The printed worksheet. It's read back on drawn inputs, to see that its figures are the worksheet's and that they add up. Its spacing and commas are compared only on examples.
-- Reading and writing JSON, including giving one year's printed `carry_forward` and `loss_carry_forward` to the next year, and reading a worksheet that was written before there were losses.
+- The printed worksheet. It's read back on drawn inputs, to see that its figures are the worksheet's and that they add up. Its spacing and commas are compared only on examples. Both tests also check that the columns about kinds appear only if an allowance has `against`.
+- Reading and writing JSON, including refusing an `against` that's no kind of income, giving one year's printed `carry_forward` and `loss_carry_forward` to the next year, and reading a worksheet that was written before there were losses.
 - The options, the exit codes, and which reason a refusal gives.
 - That another project can add the library, and use its types.
 
