@@ -123,29 +123,47 @@ Pass `force: :standard` or `force: :itemized` to choose the method. `prepare` fa
 
 ## What's proved
 
-For all tables and filings, of the worksheet that `prepare` returns:
+These hold for every worksheet that `prepare` returns, whatever the tables and the filing.
 
-- A forced method is used, and is marked as forced. Otherwise the method is the one that gives less tax, and a tie is broken as above. Forcing a method never leaves you owing less, getting more back or carrying more loss in all.
-- Each loss takes and is given back just what the steps above say. Nothing is given back while any income is taxable. Every cent of a loss is used once or carried, and `loss_carry_forward` has exactly the carried amounts that aren't zero.
+**The method**
+- A forced method is used, and is marked as forced. Otherwise you get the one with less tax before credits. In a tie, you get the one that carries more loss, and then the standard deduction.
+- Forcing a method never leaves you owing less, getting more back or carrying more loss in all.
+
+**Losses**
+- Each loss takes, and is given back, just what [the five steps](#losses) say. Nothing is given back while any income is taxable.
 - No loss takes more than its limit from other kinds, and no kind of income goes below zero. Income falls by exactly what the losses took.
-- Every taxable cent is in exactly one line of the brackets, and each line lies within one bracket and is taxed at its rate, to the nearest cent. A kind of income has one line for each bracket that it reaches, from the lowest. The tax is the sum of the lines.
+- Every cent of a loss is used once or carried: what it took, less what it was given back, plus what it carries, is the whole loss. `loss_carry_forward` has exactly the carried amounts that aren't zero.
+
+That last rule is about the loss's amount, and not about the tax that it saves. **A loss can be used up and save nothing,** as when it takes income that an allowance with `against` would have covered. And a loss that's given back and carried may still have lowered this year's tax, by raising an allowance or lowering an expense's floor. [REVIEWS.md](REVIEWS.md) has an example of each.
+
+**Allowances and deductions**
+- Each allowance and each expense has a line with its name, its full amount, and what the tables allow of it at your income after losses.
+- As that income rises, what's allowed of any one allowance never grows, never goes below zero, and never falls by more than the extra income.
+- An allowance with `against` takes all that it can of its own kind, after the losses and the allowances listed before it. It's never taken off another kind, and never takes its own below zero. Its line shows the kind and the unused part. No other allowance has an unused part.
+- Under each method, the taxable amount is the income after losses, less the deduction and the allowances, and is never below zero. An allowance's unused part isn't deducted.
+
+**Brackets**
+- Each kind of income is listed once, with its full amount, even if none of it is taxable.
+- What's left of each kind, after losses and its own allowances, is stacked from the bottom: wages, other, interest, dividends, gains. The deduction and the allowances with no `against` come off the bottom.
 - Interest, dividends and gains each use their own schedule if the tables give one. All other income uses the ordinary schedule.
-- Each kind of income is there once, with its full amount, even if none of it is taxable. What losses and their own allowances leave of them is stacked in the order above, and the deduction and the other allowances come off the bottom.
-- Allowances and itemized deductions are what the tables allow at your income after losses, and each has a line with its name and its full amount. What's allowed of an allowance never rises with that income, goes below zero, or falls by more than the extra income.
-- An allowance with `against` takes all that it can of what losses and the allowances before it left of its kind, and its line shows the kind and the unused rest. It's never taken off another kind, and never takes its own below zero.
-- Under each method, the taxable amount is the income after losses, less the deduction and the allowances apart from their unused parts, and is never below zero. If no allowance has `against`, nothing is unused, and the whole of `total_allowances` comes off the bottom.
-- Each credit pays all that it can of the tax left by those before it. Exactly the unused parts of the nonrefundable ones are carried forward.
-- The tax after credits, the credits paid out, and what's owed or refunded follow exactly from the credits' lines and from what you paid, which is recorded as you gave it.
+- A kind of income has one line for each bracket that it reaches, from the lowest, and every taxable cent is in exactly one line. Each line is taxed at its bracket's rate, to the nearest cent, and the tax is the sum of the lines.
+
+**Credits and the result**
+- Each credit pays all that it can of the tax left by those before it. The unused part of a `refundable` one is paid out, that of a `nonrefundable` one is carried, and that of an `expiring` one is neither.
+- You owe the tax, less the credits that were used or paid out, less what you already paid. If that's below zero, it's your refund.
 - A refund is never more than what you paid plus this year's refundable credits, and you never owe more than your income.
-- `prepare` never panics. So long as all the amounts together fit in about 92 quadrillion, it refuses only an unknown loss or expense, or a carried-in credit that's unknown or refundable.
+
+It's also proved that `prepare` never panics. So long as all the amounts together fit in about 92 quadrillion, it refuses only an unknown loss or expense, or a carried-in credit that's unknown or refundable.
 
 **Checked at run time:** the ranges of amounts and percentages, the order of brackets, and that no two credits, and no two losses, have the same name. A file that breaks one is refused. In code, building such a value panics, so use `Money.of`, `Schedule.of` and the like for values from outside.
 
 **Only tested:** the proofs start at the `Tables` and `Filing` that `prepare` is given, and stop at the `Worksheet` that it returns. So they don't cover these:
 
-- The printed worksheet. It's read back on drawn inputs, to see that its figures are the worksheet's and that they add up. Its spacing and commas are compared only on examples. Both tests also check that the columns about kinds appear only if an allowance has `against`.
-- Reading and writing JSON, including refusing an `against` that's no kind of income, giving one year's printed `carry_forward` and `loss_carry_forward` to the next year, and reading a worksheet that was written before there were losses.
+- The printed worksheet. Tests read it back on random inputs, to see that its figures are right and add up, and that the "Against", "Unused" and "Applied" columns appear only if an allowance has `against`. Its spacing and commas are compared only on examples.
+- Reading and writing JSON. That includes refusing an `against` that's no kind of income, giving one year's `carry_forward` and `loss_carry_forward` to the next year, and reading a worksheet that was saved before there were losses.
 - The options, the exit codes, and which reason a refusal gives.
 - That another project can add the library, and use its types.
 
-That more income never lowers your income after losses is only tested too. The tests also compare `prepare` with two models, on percentages of up to four places. One handles a cent at a time, and the other writes out every field of the worksheet, for amounts up to 90 quadrillion. A script runs the built program on tables with 100,000 rows each.
+That allowances never grow as your income *before* losses rises is only tested too.
+
+The tests also compare `prepare` with two models, on percentages of up to four places. One handles a cent at a time, and the other writes out every field of the worksheet, for amounts up to 90 quadrillion. A script runs the built program on tables with 100,000 rows each.
