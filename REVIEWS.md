@@ -19,3 +19,25 @@ Both follow the written rules, and the worksheet warns of neither. These cases h
 ### Small things
 - NOTES.md says that a `null` for `against` means none, "as with the other optional fields". That's so for `cap` and a separate schedule, but a `null` for `floor_percent`, `standard_deduction`, `credits` or `losses` is refused, with a clear message.
 - A mistake in an allowance or an expense's rule is reported as `allowances.*.against` or the like, without the name.
+
+## 2027-01-07, at 7df4171, a second look: no bug found
+
+### What I tried
+The review above checked single returns against a model. This one compares returns with each other, and tries the gaps that the README names.
+
+- **One change at a time,** on 3,000 random returns whose rates rise with the brackets. More loss, more expense or another allowance never raised the tax or lowered the loss carried, and more income never did the reverse (allowing 10 cents of tax for rounding). The order of allowances, and an allowance whose kind has no income, changed no result. A carried-in loss acted just like a new one. The order of losses did matter: see 2 below.
+- **Ten years running,** 3,000 times, with some years forced. Every cent of every loss and credit was accounted for at the end.
+- **60,000 damaged files.** None crashed. The 1,397 that were accepted were valid JSON, and gave the same worksheet when another parser rewrote them. The rest were refused in one line.
+- **By hand:** 31 spellings of a percentage, repeats hidden by `\u` escapes or `null`, lists for objects, nesting a million deep, names in wide or combining characters, a slow pipe, and the command's output as its input. Each was read rightly or refused.
+- **The library, from another project:** repeating a credit or a loss, or moving the first bracket, by editing the tables in place panics, as the README says. So does `report.text` on a worksheet whose JSON was edited, which `decode_strict` accepts. Generated tables and their worksheets came back the same from JSON.
+- **Size:** 200,000 losses with long, similar names, and four schedules of 200,000 brackets, take under 2 s.
+
+### For the owner to decide
+Both follow the losses ticket's rules, and use [example/losses/tables.json](example/losses/tables.json). The two questions above are still open.
+
+1. **A loss can be used up on income that's taxed at 0%.** With gains of 30,000 alone, the tax is 0. Add a `business` loss of 20,000: the tax is still 0, and **nothing is carried**. An expiring credit does the same. With one of 1,500 and wages of 25,000, nothing is owed. Add a `business` loss of 15,000: nothing is owed, the credit expires unused, and nothing is carried. Like question 1 above, this sits badly with "a loss shouldn't be wasted on income that was untaxed anyway", but it needs no allowance. Is that sentence meant to reach these cases?
+2. **The order of two losses against the same kind can change the tax, if one has a limit.** Take wages of 60,000, other income of 5,000, and losses of 5,000 each for `business` and `rental`. `business` takes the other income, so `rental`, whose limit is 0, is all carried, and the tax is **6,000**. With `rental` listed first, both are used, and the tax is **5,000**. The loss is delayed and not lost. Should the README warn of this, as it does for the order of credits?
+
+### Small things
+- Reusing last year's tables grants each credit's `amount` again, on top of `carried_in`: the example's `solar` then has 7,839.19 available, and not 839.19. Only NOTES.md says to list it with an amount of 0.
+- If `--force` is given twice with different methods, the command takes one and doesn't complain.
