@@ -338,3 +338,77 @@ test "an unused allowance doesn't hide which method carries more loss" {
   expect (sheet.standard.tax, sheet.itemized.tax) == (0, 0)
   expect (sheet.method, sheet.losses[0].carried) == (:itemized, 2_500)
 }
+
+const flat_tables = Tables {
+  brackets: Schedules { ordinary: [Bracket { from: 0, percent: 10 }] },
+  itemized_deductions: Map.of_pairs([("medical", Deduction { floor_percent: 10 })]),
+  losses: [
+    Loss { name: "shares", against: :gains, limit: 3_000 },
+    Loss { name: "business", against: :other },
+  ],
+}
+
+const withdrawn_tables = Tables {
+  ..flat_tables,
+  allowances: Map.of_pairs([
+    (
+      "personal",
+      Allowance { amount: 20_000, withdrawal: Withdrawal { above: 17_000, percent: 50 } },
+    ),
+  ]),
+}
+
+fn with_shares(income: Income, medical: Money = 0) -> Filing {
+  Filing { ..filing(income, medical), losses: amounts([("shares", 3_000)]) }
+}
+
+test "the part of a loss that restored an allowance is used up, year by year" {
+  income = Income { wages: 20_000 }
+  expect prepare(withdrawn_tables, Filing { income }).tax == 150
+
+  var sheet = prepare(withdrawn_tables, with_shares(income))
+  expect (sheet.losses[0].against_other, sheet.losses[0].given_back) == (3_000, 2_000)
+  expect (sheet.income_after_losses, sheet.allowances[0].allowed) == (17_000, 20_000)
+
+  for left in [Money(2_000), Money(1_000), Money(0)] {
+    expect (sheet.method, sheet.tax, sheet.losses[0].carried) == (:standard, 0, left)
+    losses_carried_in = sheet.settlement.loss_carry_forward
+    sheet = prepare(withdrawn_tables, Filing { income, losses_carried_in })
+  }
+
+  expect sheet.tax == 150
+}
+
+test "the last listed loss is the first to keep what wasn't needed" {
+  both = prepare(withdrawn_tables, Filing {
+    income: Income { wages: 20_000 },
+    losses: amounts([("shares", 2_500), ("business", 500)]),
+  })
+
+  expect both.settlement.loss_carry_forward == amounts([("shares", 1_500), ("business", 500)])
+}
+
+test "a loss that took all income keeps only what the allowance would have covered" {
+  sheet = prepare(withdrawn_tables, Filing {
+    income: Income { wages: 100_000 },
+    losses: amounts([("business", 100_000)]),
+  })
+
+  expect (sheet.method, sheet.income_after_losses, sheet.tax) == (:standard, 0, 0)
+  expect sheet.settlement.loss_carry_forward == amounts([("business", 19_000)])
+}
+
+test "the part of a loss that lowered a floor is used up" {
+  sheet = prepare(flat_tables, with_shares(Income { wages: 20_000 }, medical: 21_800))
+  expect (sheet.method, sheet.itemized.deduction, sheet.tax) == (:itemized, 20_100, 0)
+  expect sheet.settlement.loss_carry_forward == amounts([("shares", 2_818.18)])
+}
+
+test "a tie goes to the method that needs less of the loss, even with a smaller deduction" {
+  listed = Tables { ..flat_tables, standard_deduction: 19_700 }
+  facts = with_shares(Income { wages: 20_000 }, medical: 21_500)
+  free = prepare(listed, facts)
+  expect (free.standard.tax, free.itemized.tax, free.itemized.deduction) == (0, 0, 19_800)
+  expect (free.method, free.losses[0].carried) == (:standard, 2_700)
+  expect prepare(listed, facts, force: :itemized).losses[0].carried == 2_545.45
+}
