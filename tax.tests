@@ -412,3 +412,44 @@ test "a tie goes to the method that needs less of the loss, even with a smaller 
   expect (free.method, free.losses[0].carried) == (:standard, 2_700)
   expect prepare(listed, facts, force: :itemized).losses[0].carried == 2_545.45
 }
+
+const savings_tables = Tables {
+  ..flat_tables,
+  standard_deduction: 10_000,
+  allowances: Map.of_pairs([("savings", Allowance { amount: 3_000, against: :interest })]),
+}
+
+test "a loss that took exempt income is carried, if nothing was taxable without it" {
+  income = Income { interest: 3_000, dividends: 10_000 }
+  expect prepare(savings_tables, Filing { income }).standard.taxable == 0
+
+  sheet = prepare(savings_tables, with_shares(income))
+  expect taken_by_kind(sheet) == [0, 0, 3_000, 0, 0]
+  expect (sheet.method, sheet.tax, unused(sheet)) == (:standard, 0, [3_000])
+  expect (sheet.losses[0].given_back, sheet.losses[0].carried) == (3_000, 3_000)
+}
+
+test "a loss that took exempt income is used up, if anything is taxable" {
+  sheet = prepare(savings_tables, with_shares(Income { interest: 3_000, dividends: 40_000 }))
+  expect (sheet.method, sheet.tax, sheet.losses[0].carried) == (:standard, 3_000, 0)
+}
+
+test "an allowance that would have found no income gives nothing back" {
+  sheet = prepare(savings_tables, with_shares(Income { wages: 12_000 }))
+  expect (sheet.method, sheet.tax, sheet.losses[0].carried) == (:standard, 0, 1_000)
+}
+
+test "income goes back to its own kinds, the last taken first" {
+  // The loss took the wages and then the interest. Only the interest would have been exempt.
+  sheet = prepare(savings_tables, with_shares(Income {
+    wages: 1_000,
+    interest: 2_000,
+    dividends: 10_000,
+  }))
+
+  expect (sheet.tax, sheet.losses[0].carried) == (0, 2_000)
+
+  // Here it took the interest and then dividends, and the dividends would have to go back first.
+  blocked = prepare(savings_tables, with_shares(Income { interest: 2_000, dividends: 11_000 }))
+  expect (blocked.tax, blocked.losses[0].carried) == (0, 0)
+}
