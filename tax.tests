@@ -1,4 +1,4 @@
-import ./src/cases { Case, Cents }
+import ./src/cases { Case, Cents, Unit }
 
 fn tables() -> Tables {
   Tables {
@@ -452,4 +452,36 @@ test "income goes back to its own kinds, the last taken first" {
   // Here it took the interest and then dividends, and the dividends would have to go back first.
   blocked = prepare(savings_tables, with_shares(Income { interest: 2_000, dividends: 11_000 }))
   expect (blocked.tax, blocked.losses[0].carried) == (0, 0)
+}
+
+// The same year, filed with only the part of each loss that the worksheet didn't carry.
+fn refiled(facts: Filing, sheet: Worksheet) -> Filing {
+  used = Map.of(sheet.losses, line => (line.name, Money(line.available - line.carried)))
+  Filing { ..facts, losses: used, losses_carried_in: Map() }
+}
+
+test "without what's carried, this year's tax would be the same" (case: Case, unit: Unit) {
+  for size in cases.sizes(unit) {
+    (listed, facts) = cases.inputs(case, size)
+    for force in [none, some(Method.standard), some(Method.itemized)] {
+      sheet = prepare(listed, facts, force)
+      again = prepare(listed, refiled(facts, sheet), force)
+      expect again.tax == sheet.tax
+      expect again.assessment(sheet.method).taxable == sheet.assessment(sheet.method).taxable
+    }
+  }
+}
+
+test "with a cent less of what a loss kept, something would be taxable" (case: Case, unit: Unit) {
+  for size in cases.sizes(unit) {
+    (listed, facts) = cases.inputs(case, size)
+    for method in Method.all {
+      sheet = prepare(listed, facts, method)
+      for line in sheet.losses.filter(line => line.given_back < line.against_other) {
+        var smaller = refiled(facts, sheet)
+        smaller.losses[line.name] = line.available - line.carried - 0.01
+        expect prepare(listed, smaller, method).assessment(method).taxable > 0
+      }
+    }
+  }
 }
