@@ -1,7 +1,7 @@
 # Notes
 
 ## Open questions about the spec
-- Should the unused part of an allowance for one kind of income count toward the excess that's given back to losses? The ticket doesn't say. It doesn't count, since it expires, and since a loss could otherwise cut this year's tax and be carried too, against rule 7. The cost is that a loss can be spent on income that such an allowance would have covered.
+None.
 
 ## Rules that must always hold
 1. I get the deduction method that gives me less tax, unless I force the other. In a tie, I get the one that carries more loss, and then the standard deduction.
@@ -10,18 +10,18 @@
 4. My allowances only shrink as my income rises, and never go below zero. That's what's allowed, whether or not it's used.
 5. A nonrefundable credit can bring my tax to zero, but never creates a refund.
 6. My credits are used in the table's order, and every cent of each is used, refunded, carried into next year or shown as expired.
-7. Every cent of my loss is used once or carried: none vanishes, and none counts twice.
+7. Every cent of my loss is used once or carried: none vanishes, and none counts twice. If I had filed only the part of each loss that wasn't carried, this year's tax would be the same.
 8. A loss never takes more than its limit from other kinds of my income, or takes any income below zero.
 9. Forcing a method never leaves me owing less, getting more back, or carrying more loss.
 10. My allowance for one kind of income is never taken off another kind, and never takes its own kind below zero.
 11. If none of my allowances has `against`, that field changes none of my figures, and nothing on my printed worksheet.
+12. If nothing is taxable, my losses keep no cent of other kinds of income that they didn't need to make it so.
 
 ## Other rules that a user would notice
 - Every loss takes from its own kind of income before any takes from other kinds. Both rounds go in the table's order, and the second takes from the bottom of the stack up.
 - Income after losses, of every kind and before any deduction, withdraws allowances and sets the floors of expenses.
 - An allowance with `against` comes off what losses left of that kind, under both methods, and several for one kind go in the table's order. It's withdrawn like any other, and doesn't change the income after losses. The part that its kind has no income for is unused, and expires.
 - The method's deduction and the other allowances come off the bottom of what then remains, with no gaps in the stack. They aren't moved to where they'd save the most.
-- If they exceed what remains, the excess is given back to the losses, last listed first, each up to what it took from other kinds. That changes no income, allowance, floor or tax.
 - What a loss didn't take, or was given back, is carried forward with no end date. So is an unused nonrefundable credit, unless its table says that it expires.
 - A loss that the tables don't list is refused, even if its amount is 0.
 - Credits follow the table's order exactly. A nonrefundable one may free a later refundable one, or get back tax that was already paid, but is never itself paid out.

@@ -42,10 +42,14 @@ Amounts have at most two decimal places, and can't be negative, so a loss is giv
 1. In the table's order, each loss takes all that it can from its own kind.
 2. Then, in the same order, the rest of each takes up to its limit from the remaining income, from the bottom of the stack up.
 3. The income after losses withdraws allowances, sets the floors of expenses, and is stacked in the brackets.
-4. If the method's deduction and the allowances exceed that income, the excess is given back to the losses, last listed first. An allowance's unused part doesn't count toward it. Each gets at most what it took in step 2. This changes no income, allowance, floor or tax.
+4. If nothing is then taxable, the losses are given back the most, to the cent, that they could have left untaken in step 2 with nothing taxable still. That's judged as if they had really taken that much less: the income returns to the kinds that it came from, the last taken first, and withdrawals, floors and what each allowance with `against` covers are those of that higher income. The last listed loss gets its share first, and each gets at most what it took in step 2. This changes no income, allowance, unused part, floor or tax that the worksheet shows.
 5. What a loss didn't take, or was given back, is carried forward, with no end date.
 
 If both methods give the same tax, the one that carries more loss is chosen, and then the standard deduction.
+
+Say that wages are 20,000, and an allowance of 20,000 is withdrawn at 50% above 17,000. A loss that takes 3,000 of the wages leaves nothing taxable. So would one of 1,000, since at an income of 19,000 the allowance is 19,000. So 2,000 is given back and carried.
+
+**If anything is taxable after losses, nothing is given back.** The loss then counts as used, even where it saved nothing, because it took exempt income, income that's taxed at 0%, or tax that a credit would have paid.
 
 In JSON, `total_income` and each layer's `income` are before losses. `income_after_losses` is what's left, and a layer's `losses` is what they took from that kind. The worksheet's `losses` has a line for each in the tables, whose `available` less `against_own` and `against_other`, plus `given_back`, is its `carried`.
 

@@ -12,6 +12,7 @@ import ./src/methods
 import ./src/money
 import ./src/settling
 import ./src/stacking
+import ./src/unneeded
 
 // What callers need to build the tables and a filing.
 pub type Amount = money.Amount
@@ -349,24 +350,26 @@ pub fn prepare(tables: Tables, filing: Filing, force: Method? = none) -> Workshe
     filing.income, tables.brackets, total_expenses, general, offset.taken, allowed.exempt,
   )
 
-  // An allowance's unused part is left out, or a loss that cut the tax could be carried as well.
-  remaining = income_after_losses - allowed.exempt.total()
-  standard_excess = standard.excess(general, remaining)
-  itemized_excess = itemized.excess(general, remaining)
-  method = methods.choose(
-    standard.tax,
-    itemized.tax,
-    force,
-    standard_given_back: losses.reclaimable(offset.lines, standard_excess),
-    itemized_given_back: losses.reclaimable(offset.lines, itemized_excess),
-  )
-  (tax, excess) = match method {
-    :standard => (standard.tax, standard_excess)
-    :itemized => (itemized.tax, itemized_excess)
+  // Only a method that leaves nothing taxable gives anything back, so the others skip the search.
+  others = offset.after_own.total() - income_after_losses
+  var standard_given_back: Money = 0, itemized_given_back: Money = 0
+  if standard.taxable == 0 {
+    standard_given_back = unneeded.most(tables, filing, :standard, offset.after_own, others)
+  }
+
+  if itemized.taxable == 0 {
+    itemized_given_back = unneeded.most(tables, filing, :itemized, offset.after_own, others)
+  }
+
+  method =
+    methods.choose(standard.tax, itemized.tax, force, standard_given_back, itemized_given_back)
+  (tax, given_back) = match method {
+    :standard => (standard.tax, standard_given_back)
+    :itemized => (itemized.tax, itemized_given_back)
   }
 
   spec before = offset.lines
-  loss_lines = losses.give_back(offset.lines, excess)
+  loss_lines = losses.give_back(offset.lines, given_back)
   proof losses.giving_back_keeps_takings(loss_lines, before, filing.income, tables.losses, filed)
 
   credit_lines = credits.use_in_order(tables.credits, filing.carried_in, tax)

@@ -325,7 +325,7 @@ test "an allowance that a loss left no income for still expires" {
   )
 
   expect unused(sheet) == [3_000, 400]
-  expect (sheet.tax, sheet.losses[0].against_other, sheet.losses[0].carried) == (0, 400, 0)
+  expect (sheet.tax, sheet.losses[0].against_other, sheet.losses[0].carried) == (0, 400, 400)
 }
 
 test "an unused allowance doesn't hide which method carries more loss" {

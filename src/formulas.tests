@@ -39,7 +39,8 @@ fn slices(schedule: [Bracket], bottom: Money, top: Money) -> List<Slice> {
 }
 
 // Each loss's line before any giving back, and what's left of each kind, from the bottom up.
-fn netted(tables: Tables, filing: Filing) -> (List<LossLine>, List<Money>) {
+// With `at_most`, the losses stop once they've taken that much from other kinds.
+fn netted(tables: Tables, filing: Filing, at_most: Money? = none) -> (List<LossLine>, List<Money>) {
   income = filing.income
   var left: List<Money> = [
     income.wages,
@@ -59,10 +60,14 @@ fn netted(tables: Tables, filing: Filing) -> (List<LossLine>, List<Money>) {
 
   var lines = List<LossLine>()
   for at, (available, rest) in rests {
-    var against_other: Money = 0
+    var against_other: Money = 0, wanted = min(rest, tables.losses[at].limit else rest)
+    if at_most is some(most) {
+      wanted = min(wanted, most - lines.sum(line => line.against_other))
+    }
+
     for kind, edit amount in left {
       if kind == Int(tables.losses[at].against) { continue }
-      taken = min(amount, min(rest, tables.losses[at].limit else rest) - against_other)
+      taken = min(amount, wanted - against_other)
       amount -= taken
       against_other += taken
     }
@@ -80,12 +85,12 @@ fn netted(tables: Tables, filing: Filing) -> (List<LossLine>, List<Money>) {
   (lines, left)
 }
 
-// Each loss gets what those after it leave of the excess.
-fn with_given_back(lines: [LossLine], excess: Amount) -> List<LossLine> {
+// Each loss gets what those after it leave of the total.
+fn with_given_back(lines: [LossLine], total: Money) -> List<LossLine> {
   List.filled_by(lines.size, at => {
     line = lines[at]
     later = lines[at + 1..].sum(each => each.against_other)
-    given_back = min(line.against_other, positive(positive(excess) - later))
+    given_back = min(line.against_other, positive(total - later))
     LossLine { ..line, given_back, carried: line.carried + given_back }
   })
 }
@@ -106,6 +111,32 @@ fn exempted(tables: Tables, after_losses: [Money]) -> (List<AllowanceLine>, List
   }
 
   (lines, left)
+}
+
+fn expense_lines(tables: Tables, filing: Filing, income: Money) -> List<ExpenseLine> {
+  filing.expenses.map((name, spent) => {
+    rule = tables.itemized_deductions.get(name) else panic("every drawn expense has a rule")
+    over_floor = positive(spent - part(income, rule.floor_percent))
+    ExpenseLine { name, spent, allowed: min(over_floor, rule.cap else spent) }
+  })
+}
+
+// The most that the losses could have left untaken with nothing taxable, found a bit at a time.
+fn not_needed(tables: Tables, filing: Filing, method: Method) -> Money {
+  taken = netted(tables, filing).0.sum(line => line.against_other)
+  var found: Money = 0
+  for bit in reverse 0..63 {
+    step = Amount.units(1 << bit)
+    if step > taken - found { continue }
+    (_, by_kind) = netted(tables, filing, at_most: taken - found - step)
+    (lines, left) = exempted(tables, by_kind)
+    allowed = lines.filter(line => line.against is none).sum(line => line.allowed)
+    itemized = expense_lines(tables, filing, by_kind.sum()).sum(line => line.allowed)
+    deduction = if method == :standard { tables.standard_deduction } else { itemized }
+    if left.sum() <= deduction + allowed { found += step }
+  }
+
+  found
 }
 
 fn assessment(
@@ -185,17 +216,12 @@ fn model(tables: Tables, filing: Filing, force: Method?) -> Worksheet {
   (netted_lines, by_kind) = netted(tables, filing)
   after_losses = by_kind.sum()
   (allowance_lines, left) = exempted(tables, by_kind)
-  expenses = filing.expenses.map((name, spent) => {
-    rule = tables.itemized_deductions.get(name) else panic("every drawn expense has a rule")
-    over_floor = positive(spent - part(after_losses, rule.floor_percent))
-    ExpenseLine { name, spent, allowed: min(over_floor, rule.cap else spent) }
-  })
-
+  expenses = expense_lines(tables, filing, after_losses)
   allowed = allowance_lines.filter(line => line.against is none).sum(line => line.allowed)
   standard = assessment(tables, filing, by_kind, left, tables.standard_deduction, allowed)
   itemized = assessment(tables, filing, by_kind, left, expenses.sum(line => line.allowed), allowed)
-  standard_lines = with_given_back(netted_lines, standard.deduction + allowed - left.sum())
-  itemized_lines = with_given_back(netted_lines, itemized.deduction + allowed - left.sum())
+  standard_lines = with_given_back(netted_lines, not_needed(tables, filing, :standard))
+  itemized_lines = with_given_back(netted_lines, not_needed(tables, filing, :itemized))
   is_standard_best =
     (standard.tax, carried_in_all(itemized_lines)) <= (itemized.tax, carried_in_all(standard_lines))
   method: Method = force else if is_standard_best { :standard } else { :itemized }

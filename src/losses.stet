@@ -22,8 +22,9 @@ pub data LossLine {
   carried: Money,
 }
 
-// A line for each loss, and what they took together from each kind of income.
-pub data Offset { lines: List<LossLine>, taken: Income }
+// A line for each loss, and what they took together from each kind of income. `after_own` is what
+// was left once each had taken from its own kind, and before any took from the others.
+pub data Offset { lines: List<LossLine>, taken: Income, after_own: Income }
 
 // This is refused, since skipping a misspelled name would silently lose the loss.
 pub data UnknownLoss { name: Text }
@@ -123,11 +124,11 @@ spec fn is_lowered(after: Stack, before: Stack, cents: Int) -> Bool {
     )
 }
 
-// Each loss gets what those after it leave of the excess, up to what it took from other kinds.
-pub spec fn is_given_back(lines: [LossLine], excess: Int) -> Bool {
+// Each loss gets what those after it leave of the total, up to what it took from other kinds.
+pub spec fn is_given_back(lines: [LossLine], total: Int) -> Bool {
   every at, line in lines {
     line.given_back.units
-      == min(line.against_other.units, max(excess - cents_against_other(lines[at + 1..]), 0))
+      == min(line.against_other.units, max(total - cents_against_other(lines[at + 1..]), 0))
   }
 }
 
@@ -170,6 +171,13 @@ fn take_from_bottom(wanted: Money, income: Income, edit taken: Income) -> Money 
   var rest = wanted
   for kind in Kind.all { rest -= take_from(kind, rest, income, edit taken) }
   wanted - rest
+}
+
+// What's left of each kind once `amount` has come off the bottom.
+pub fn less_from_bottom(income: Income, amount: Money) -> Income {
+  var taken = Income {}
+  _ = take_from_bottom(amount, income, edit taken)
+  income.less(taken)
 }
 
 // Nothing is given back yet, since that depends on the deduction method.
@@ -230,6 +238,8 @@ pub fn set_against(
     })
   }
 
+  after_own = income.less(taken)
+
   // A loss that has anything left has emptied its own kind, so all that it finds is of other kinds.
   spec own = cents_against_own(lines)
   for at, edit line in lines {
@@ -247,16 +257,7 @@ pub fn set_against(
     line.carried -= line.against_other
   }
 
-  Offset { lines, taken }
-}
-
-// How much of an `excess` of deductions over income the losses can get back, in all.
-pub fn reclaimable(lines: [LossLine], excess: Money) -> Money {
-  proved require cents_against_other(lines) <= money.max_money.units
-
-  claim result.units == min(excess.units, cents_against_other(lines))
-
-  min(excess, lines.sum(line => line.against_other))
+  Offset { lines, taken, after_own }
 }
 
 pub spec fn differ_only_in_giving_back(a: [LossLine], b: [LossLine]) -> Bool {
@@ -282,22 +283,23 @@ pub proof fn giving_back_keeps_takings(
   claim is_set_against_other(after, losses, income.cents() - cents_against_own(after))
 }
 
-// The last listed gets the excess first, and each gets at most what it took from other kinds.
-pub fn give_back(take lines: List<LossLine>, excess: Money) -> List<LossLine> {
+// The last listed gets its share of `total` first, and each gets at most what it took from other
+// kinds.
+pub fn give_back(take lines: List<LossLine>, total: Money) -> List<LossLine> {
   proved require every line in lines { is_accounted_for(line) and line.given_back == 0 }
 
   claim differ_only_in_giving_back(result, old lines)
-  claim is_given_back(result, excess.units)
+  claim is_given_back(result, total.units)
   claim every line in result { is_accounted_for(line) }
   claim cents_carried(result)
-    == cents_carried(old lines) + min(excess.units, cents_against_other(old lines))
+    == cents_carried(old lines) + min(total.units, cents_against_other(old lines))
 
   spec before = lines
-  var rest = excess
+  var rest = total
   for at, edit line in reverse lines {
-    invariant rest.units == max(excess.units - cents_against_other(lines[at..]), 0)
-    invariant is_given_back(lines[at..], excess.units)
-    invariant cents_carried(lines) == cents_carried(before) + excess.units - rest.units
+    invariant rest.units == max(total.units - cents_against_other(lines[at..]), 0)
+    invariant is_given_back(lines[at..], total.units)
+    invariant cents_carried(lines) == cents_carried(before) + total.units - rest.units
 
     line.given_back = min(rest, line.against_other)
     line.carried += line.given_back

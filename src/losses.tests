@@ -43,7 +43,6 @@ test "this year's loss and what's carried in share one limit" {
 test "the last listed is given back first, and only what it took from other kinds" {
   filed = amounts([("shares", 50), ("business", 20), ("rental", 9)])
   lines = set_against(Income { wages: 100, gains: 5 }, losses, filed, Map()).lines
-  expect (reclaimable(lines, 49.99), reclaimable(lines, 50.01)) == (49.99, 50)
   expect give_back(lines, 20.01).map(line => line.given_back) == [0.01, 20, 0]
   expect parts(give_back(lines, 50)) == [(5, 30, 45), (0, 20, 20), (0, 0, 9)]
 }

@@ -60,11 +60,6 @@ pub fn assess(
   Assessment { deduction, taxable, tax: stacking.tax_on(layers), layers }
 }
 
-// How far the deduction and the allowances go past the income that they come off.
-pub fn Assessment.excess(self, allowances: Money, income: Money) -> Money {
-  money.excess(@deduction + allowances, income)
-}
-
 // This compares taxes and not deductions. A larger deduction slides investment income down, and the
 // tables may have a higher rate there. A tie goes to the method that gives more back to the losses,
 // and so carries more, and then to the one that needs no receipts.

@@ -14,9 +14,9 @@ data Answer {
   expired: List<Int>,  // Of each allowance that belongs to one kind.
 }
 
-// The cents that are left of each kind of income and of each loss. `takers` has the position of the
-// loss that took each cent under the second rule, in the order that they were taken.
-data Netted { income: [Int; 5], unused: [Int; 4], takers: List<Int> }
+// The cents that are left of each kind of income and of each loss. `takings` has the positions of
+// the loss and the kind for each cent that was taken under the second rule, in the order of taking.
+data Netted { income: [Int; 5], unused: [Int; 4], takings: List<(Int, Int)> }
 
 fn rounded(cents: Int, percent: CasePercent) -> Int {
   (cents * percent.millionths() + 500_000) / 1_000_000
@@ -37,7 +37,7 @@ fn bracket_of(steps: Steps, position: Int) -> Int {
 }
 
 fn net(case: Case) -> Netted {
-  var income = [0; 5], unused = [0; 4], takers = List<Int>()
+  var income = [0; 5], unused = [0; 4], takings = List<(Int, Int)>()
   for kind, cents in case.income { income[kind] = cents }
   for at, listed in case.losses {
     loss = listed else continue
@@ -56,21 +56,52 @@ fn net(case: Case) -> Netted {
       income[lowest] -= 1
       unused[at] -= 1
       taken += 1
-      takers.push(at)
+      takings.push((at, lowest))
     }
   }
 
-  Netted { income, unused, takers }
+  Netted { income, unused, takings }
 }
 
-// Each cent that's deducted beyond the income undoes the latest of the second rule's takings.
-fn losses_left(take netted: Netted, deducted: Int) -> [Int; 4] {
-  for _ in netted.income.sum()..deducted {
-    taker = netted.takers.pop() else break
-    netted.unused[taker] += 1
+// What's left of each kind after its own allowances, and the part of each of those that expires.
+fn exempted(case: Case, income: [Int; 5]) -> ([Int; 5], List<Int>) {
+  var rest = income, expired = List<Int>()
+  for listed in case.exemptions {
+    (kind, allowance) = listed else continue
+    var left = allowed_at(income.sum(), allowance)
+    while left > 0 and rest[Int(kind)] > 0 {
+      left -= 1
+      rest[Int(kind)] -= 1
+    }
+
+    expired.push(left)
   }
 
-  netted.unused
+  (rest, expired)
+}
+
+// The method's deduction and the allowances that have no kind.
+fn deducted_at(case: Case, method: Method, income: Int) -> Int {
+  allowed = case.allowances.filter_map(it => it).sum(allowance => allowed_at(income, allowance))
+  itemized = case.expenses.filter_map(it => it).sum(expense => {
+    min(max(0, expense.spent - rounded(income, expense.floor)), expense.cap else expense.spent)
+  })
+
+  allowed + if method == :standard { case.standard } else { itemized }
+}
+
+// Undoes all of the second rule's takings, latest first, and returns what was left of each loss the
+// last time that nothing was taxable.
+fn losses_left(case: Case, method: Method, take netted: Netted) -> [Int; 4] {
+  var best = netted.unused
+  while netted.takings.pop() is some((taker, kind)) {
+    netted.unused[taker] += 1
+    netted.income[kind] += 1
+    (rest, _) = exempted(case, netted.income)
+    if rest.sum() <= deducted_at(case, method, netted.income.sum()) { best = netted.unused }
+  }
+
+  best
 }
 
 fn model_tax(case: Case, income: [Int], deducted: Int) -> Int {
@@ -94,29 +125,12 @@ fn model_tax(case: Case, income: [Int], deducted: Int) -> Int {
 }
 
 fn model(case: Case) -> Answer {
-  var netted = net(case), expired = List<Int>()
-  income = netted.income.sum()
-  for listed in case.exemptions {
-    (kind, allowance) = listed else continue
-    var left = allowed_at(income, allowance)
-    while left > 0 and netted.income[Int(kind)] > 0 {
-      left -= 1
-      netted.income[Int(kind)] -= 1
-    }
-
-    expired.push(left)
-  }
-
-  allowed = case.allowances.filter_map(it => it).sum(allowance => allowed_at(income, allowance))
-
-  itemized = case.expenses.filter_map(it => it).sum(expense => {
-    min(max(0, expense.spent - rounded(income, expense.floor)), expense.cap else expense.spent)
-  })
-
-  standard_tax = model_tax(case, netted.income, case.standard + allowed)
-  itemized_tax = model_tax(case, netted.income, itemized + allowed)
-  standard_left = losses_left(netted, case.standard + allowed)
-  itemized_left = losses_left(netted, itemized + allowed)
+  netted = net(case)
+  (rest, expired) = exempted(case, netted.income)
+  standard_tax = model_tax(case, rest, deducted_at(case, :standard, netted.income.sum()))
+  itemized_tax = model_tax(case, rest, deducted_at(case, :itemized, netted.income.sum()))
+  standard_left = losses_left(case, :standard, netted)
+  itemized_left = losses_left(case, :itemized, netted)
   is_standard_best = (standard_tax, -standard_left.sum()) <= (itemized_tax, -itemized_left.sum())
   method: Method = case.force else if is_standard_best { :standard } else { :itemized }
   due = if method == :standard { standard_tax } else { itemized_tax }

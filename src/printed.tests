@@ -221,8 +221,17 @@ fn expect_losses_add_up(page: Page) {
   expect total.figures[1] == column_total(listed, 1) + column_total(listed, 2)
 
   method = marked_method(page)
+  given_back = column_total(listed, 3)
   excess = max(method.figures[1] - total.figures[2] + method.figures[0], 0)
-  expect column_total(listed, 3) == min(excess, column_total(listed, 2))
+  if method.figures[2] > 0 { expect given_back == 0 }
+
+  // The page has no rates of withdrawal and no floors, so with those it only gives a bound.
+  if allowances_on(page).is_empty() and (method.label == "standard" or not page.has(expenses)) {
+    expect given_back == min(excess, column_total(listed, 2))
+  } else {
+    unused = column_total(allowances_on(page), 2) - total_applied(allowances_on(page))
+    expect given_back <= min(excess + unused, column_total(listed, 2))
+  }
 }
 
 fn expect_income_adds_up(page: Page) {

@@ -105,6 +105,25 @@ END
 "$PROGRAM" exempt_tables exempt_filing > out
 expect_line '^  all .* gains +92,233,720,368,447,759\.07 +99,999\.00$'
 
+# A loss takes all of the largest income, and each try at giving it back goes through every row.
+# The allowances and the expenses each come to 1,000,000 less the income, so together they cover
+# 666,666.66 but for rounding. Alone, the allowances cover 500,000.
+cat > search_tables <<END
+{
+  "brackets": {"ordinary": [{"from": 0, "percent": 10}]},
+  "itemized_deductions": {$(repeat '"e%d": {"floor_percent": 0.001}')},
+  "allowances": {$(repeat '"a%d": {"amount": 10, "withdrawal": {"above": 0, "percent": 0.001}}')},
+  "losses": [{"name": "business", "against": "other"}]
+}
+END
+cat > search_filing <<END
+{"income": {"wages": $most}, "expenses": {$(repeat '"e%d": 10')}, "losses": {"business": $most}}
+END
+"$PROGRAM" search_tables search_filing > out
+expect_line '^  business +666,499\.99$'
+"$PROGRAM" search_tables search_filing --force standard > out
+expect_line '^  business +500,000\.00$'
+
 # The reader leaves partway through, since this worksheet is far larger than a pipe holds.
 { "$PROGRAM" tables filing 2> errors || echo $? > code; } | head -n 1 > out
 [ "$(cat code)" = 2 ]
