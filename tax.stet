@@ -173,16 +173,11 @@ spec fn cents_in_all(tables: Tables, filing: Filing) -> Int {
     + tables.losses.sum(loss => losses.cents_available(loss, filed_losses(filing)))
 }
 
-// How far a method's deduction and the allowances go past the income after losses. An allowance's
-// unused part doesn't count.
-spec fn cents_in_excess(sheet: Worksheet, method: Method) -> Int {
-  deduction = if method == :standard { sheet.standard.deduction } else { sheet.itemized.deduction }
-  applied = allowances.cents_applied(sheet.allowances)
-  max(deduction.units + applied - sheet.income_after_losses.units, 0)
-}
-
-spec fn cents_given_back(sheet: Worksheet, method: Method) -> Int {
-  min(cents_in_excess(sheet, method), losses.cents_against_other(sheet.losses))
+// The most that the losses could have left untaken from other kinds, with nothing taxable.
+spec fn cents_given_back(tables: Tables, filing: Filing, sheet: Worksheet, method: Method) -> Int {
+  after_own = losses.left_after_own(filing.income, tables.losses, filed_losses(filing))
+  others = losses.cents_against_other(sheet.losses)
+  others - unneeded.cents_needed(tables, filing, method, after_own, others)
 }
 
 // Uses the method that gives less tax, unless one is forced.
@@ -217,7 +212,8 @@ pub fn prepare(tables: Tables, filing: Filing, force: Method? = none) -> Workshe
     result.is_forced == (force is not none)
       and if force is none and result.standard.tax == result.itemized.tax {
         (result.method == :itemized)
-          == (cents_given_back(result, :itemized) > cents_given_back(result, :standard))
+          == (cents_given_back(tables, filing, result, :itemized)
+            > cents_given_back(tables, filing, result, :standard))
       }
   }
 
@@ -242,6 +238,14 @@ pub fn prepare(tables: Tables, filing: Filing, force: Method? = none) -> Workshe
     rest = result.income_after_losses.units - allowances.cents_applied(result.allowances)
     result.standard.taxable.units == max(rest - result.standard.deduction.units, 0)
       and result.itemized.taxable.units == max(rest - result.itemized.deduction.units, 0)
+  }
+
+  // Giving back is judged by the same sum that gives the worksheet's taxable amounts.
+  claim if succeeds {
+    after_own = losses.left_after_own(filing.income, tables.losses, filed)
+    left = losses.lowered(after_own, losses.cents_against_other(result.losses))
+    result.standard.taxable.units == unneeded.cents_taxable(tables, filing, :standard, left)
+      and result.itemized.taxable.units == unneeded.cents_taxable(tables, filing, :itemized, left)
   }
 
   // What's deducted is what the tables allow at the income after losses.
@@ -279,9 +283,9 @@ pub fn prepare(tables: Tables, filing: Filing, force: Method? = none) -> Workshe
       )
   }
 
-  // The method that's used gives back by its own deduction, and the rest of each loss is carried.
+  // The method that's used gives back what it didn't need, and the rest of each loss is carried.
   claim if succeeds {
-    losses.is_given_back(result.losses, cents_in_excess(result, result.method))
+    losses.is_given_back(result.losses, cents_given_back(tables, filing, result, result.method))
       and losses.is_carried(result.settlement.loss_carry_forward, result.losses)
   }
 
@@ -294,7 +298,7 @@ pub fn prepare(tables: Tables, filing: Filing, force: Method? = none) -> Workshe
       and losses.cents_carried(result.losses)
         == tables.losses.sum(loss => losses.cents_available(loss, filed))
           - taken
-          + cents_given_back(result, result.method)
+          + cents_given_back(tables, filing, result, result.method)
   }
 
   // Nothing is given back to a loss while any income is taxable, whatever allowances went unused.
@@ -350,17 +354,23 @@ pub fn prepare(tables: Tables, filing: Filing, force: Method? = none) -> Workshe
     filing.income, tables.brackets, total_expenses, general, offset.taken, allowed.exempt,
   )
 
-  // Only a method that leaves nothing taxable gives anything back, so the others skip the search.
   others = offset.after_own.total() - income_after_losses
-  var standard_given_back: Money = 0, itemized_given_back: Money = 0
-  if standard.taxable == 0 {
-    standard_given_back = unneeded.most(tables, filing, :standard, offset.after_own, others)
+  spec lowered =
+    losses.lowered(losses.left_after_own(filing.income, tables.losses, filed), others.units)
+  prove others.units == losses.cents_against_other(offset.lines)
+  prove lowered == stacking.stack_left(filing.income, offset.taken)
+  prove lowered.cents() == income_after_losses.units
+  prove total_expenses.units
+    == itemizing.cents_itemized(filing.expenses, tables.itemized_deductions, lowered.cents())
+  prove standard.taxable.units == unneeded.cents_taxable(tables, filing, :standard, lowered)
+  prove itemized.taxable.units == unneeded.cents_taxable(tables, filing, :itemized, lowered)
+  prove if cents_in_all(tables, filing) <= money.max_money.units {
+    unneeded.can_try(tables, filing, offset.after_own)
   }
 
-  if itemized.taxable == 0 {
-    itemized_given_back = unneeded.most(tables, filing, :itemized, offset.after_own, others)
-  }
-
+  standard_given_back = unneeded.most(tables, filing, :standard, offset.after_own, others)
+  itemized_given_back = unneeded.most(tables, filing, :itemized, offset.after_own, others)
+  prove standard_given_back <= others and itemized_given_back <= others
   method =
     methods.choose(standard.tax, itemized.tax, force, standard_given_back, itemized_given_back)
   (tax, given_back) = match method {
@@ -372,9 +382,20 @@ pub fn prepare(tables: Tables, filing: Filing, force: Method? = none) -> Workshe
   loss_lines = losses.give_back(offset.lines, given_back)
   proof losses.giving_back_keeps_takings(loss_lines, before, filing.income, tables.losses, filed)
 
+  prove given_back.units
+    == others.units - unneeded.cents_needed(
+      tables,
+      filing,
+      method,
+      losses.left_after_own(filing.income, tables.losses, filed),
+      others.units,
+    )
+  prove losses.cents_carried(loss_lines) == losses.cents_carried(before) + given_back.units
+
   credit_lines = credits.use_in_order(tables.credits, filing.carried_in, tax)
   prove settling.cents_paid_out(credit_lines)
     <= tables.credits.sum(credit => credits.cents_available(credit, filing.carried_in))
+  prove settling.cents_paid_out(credit_lines) <= refundable
   settlement = settling.settle(credit_lines, tax, filing.paid, loss_lines)
   Worksheet {
     total_income,

@@ -49,6 +49,11 @@ pub proof fn shrinks_gradually(allowance: Allowance, lower: Money, higher: Money
   claim allowance.left_at(lower) - allowance.left_at(higher) <= higher - lower
 }
 
+// What the table allows in all against one kind, or with `none`, against no kind.
+pub spec fn cents_left_against(allowances: [Allowance], against: Kind?, income: Int) -> Int {
+  allowances.sum(each => if each.against == against { cents_left(each, income) } else { 0 })
+}
+
 // There's a line for each allowance, in the table's order, with its kind, its full amount and
 // what's left.
 pub spec fn is_allowed(
@@ -143,6 +148,14 @@ pub fn allow(allowances: Map<Text, Allowance>, income: Income) -> Allowed {
     cents_applied(result.lines) == cents_general(result.lines) + result.exempt.cents()
   }
 
+  claim if succeeds {
+    cents_general(result.lines) == cents_left_against(allowances.values(), none, income.cents())
+      and every kind: Kind {
+        cents_against(result.lines, kind)
+          == cents_left_against(allowances.values(), kind, income.cents())
+      }
+  }
+
   total = income.total()
   var lines = List<AllowanceLine>(), exempt = Income {}
   for name, allowance in allowances {
@@ -185,4 +198,13 @@ pub proof fn all_general(lines: [AllowanceLine], allowances: Map<Text, Allowance
   claim cents_applied(lines) == lines.sum(line => line.allowed.units)
 
   prove every line in lines { line.against is none and line.unused is none }
+}
+
+pub proof fn shrink_together(allowances: [Allowance], lower: Int, higher: Int) {
+  require lower <= higher
+
+  claim every against: Kind? {
+    cents_left_against(allowances, against, higher)
+      <= cents_left_against(allowances, against, lower)
+  }
 }

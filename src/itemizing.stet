@@ -30,6 +30,21 @@ pub fn Deduction.allowed(self, spent: Money, income: Money) -> Money {
   if @cap is some(cap) { min(over_floor, cap) } else { over_floor }
 }
 
+// What the rules allow of all the expenses together.
+pub spec fn cents_itemized(
+  expenses: Map<Text, Money>,
+  deductions: Map<Text, Deduction>,
+  income: Int,
+) -> Int {
+  expenses.entry_list().sum(expense => {
+    if deductions.get(expense.key) is some(rule) {
+      cents_allowed(rule, expense.value.units, income)
+    } else {
+      0
+    }
+  })
+}
+
 // There's a line for each expense, in the filer's order, with what its rule allows.
 pub spec fn is_itemized(
   lines: [ExpenseLine],
@@ -55,6 +70,10 @@ pub fn itemize(
     result.sum(line => line.allowed.units) <= expenses.values().sum(spent => spent.units)
   }
 
+  claim if succeeds {
+    result.sum(line => line.allowed.units) == cents_itemized(expenses, deductions, income.units)
+  }
+
   var lines = List<ExpenseLine>()
   for name, spent in expenses {
     deduction = deductions.get(name) else fail UnknownExpense { name }
@@ -62,4 +81,15 @@ pub fn itemize(
   }
 
   lines
+}
+
+pub proof fn floors_rise(
+  expenses: Map<Text, Money>,
+  deductions: Map<Text, Deduction>,
+  lower: Int,
+  higher: Int,
+) {
+  require 0 <= lower <= higher
+
+  claim cents_itemized(expenses, deductions, higher) <= cents_itemized(expenses, deductions, lower)
 }

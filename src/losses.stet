@@ -91,6 +91,16 @@ pub spec fn is_set_against_other(lines: [LossLine], losses: [Loss], pool: Int) -
   }
 }
 
+pub spec fn left_after_own(income: Income, losses: [Loss], filed: Filed) -> Stack {
+  Stack {
+    wages: cents_left(income, :wages, losses, filed),
+    other: cents_left(income, :other, losses, filed),
+    interest: cents_left(income, :interest, losses, filed),
+    dividends: cents_left(income, :dividends, losses, filed),
+    gains: cents_left(income, :gains, losses, filed),
+  }
+}
+
 // Each kind gave up what its own losses wanted, and then `others` came off the bottom of the rest.
 pub spec fn is_taken(
   taken: Income,
@@ -99,15 +109,19 @@ pub spec fn is_taken(
   filed: Filed,
   others: Int,
 ) -> Bool {
-  after_own = Stack {
-    wages: cents_left(income, :wages, losses, filed),
-    other: cents_left(income, :other, losses, filed),
-    interest: cents_left(income, :interest, losses, filed),
-    dividends: cents_left(income, :dividends, losses, filed),
-    gains: cents_left(income, :gains, losses, filed),
-  }
+  is_lowered(stack_left(income, taken), left_after_own(income, losses, filed), others)
+}
 
-  is_lowered(stack_left(income, taken), after_own, others)
+// What's left of each kind once `cents` have come off the bottom.
+pub spec fn lowered(before: Stack, cents: Int) -> Stack {
+  earned = before.wages + before.other
+  Stack {
+    wages: max(before.wages - cents, 0),
+    other: max(before.other - max(cents - before.wages, 0), 0),
+    interest: max(before.interest - max(cents - earned, 0), 0),
+    dividends: max(before.dividends - max(cents - earned - before.interest, 0), 0),
+    gains: max(before.gains - max(cents - earned - before.interest - before.dividends, 0), 0),
+  }
 }
 
 // The top of each kind is lower by `cents`, or is at zero. So they came off the bottom.
@@ -175,6 +189,8 @@ fn take_from_bottom(wanted: Money, income: Income, edit taken: Income) -> Money 
 
 // What's left of each kind once `amount` has come off the bottom.
 pub fn less_from_bottom(income: Income, amount: Money) -> Income {
+  claim stack_left(result, Income {}) == lowered(stack_left(income, Income {}), amount.units)
+
   var taken = Income {}
   _ = take_from_bottom(amount, income, edit taken)
   income.less(taken)
@@ -214,6 +230,11 @@ pub fn set_against(
   claim if succeeds {
     cents_carried(result.lines)
       == losses.sum(loss => cents_available(loss, filed)) - result.taken.cents()
+  }
+
+  claim if succeeds {
+    stack_left(result.after_own, Income {}) == left_after_own(income, losses, filed)
+      and result.after_own.cents() == income.cents() - cents_against_own(result.lines)
   }
 
   check_listed(losses, this_year)
