@@ -137,8 +137,8 @@ These hold for every worksheet that `prepare` returns, whatever the tables and t
 - Each loss takes, and is given back, just what [the five steps](#losses) say. Nothing is given back while any income is taxable.
 - No loss takes more than its limit from other kinds, and no kind of income goes below zero. Income falls by exactly what the losses took.
 - Every cent of a loss is used once or carried: what it took, less what it was given back, plus what it carries, is the whole loss. `loss_carry_forward` has exactly the carried amounts that aren't zero.
-
-That last rule is about the loss's amount, and not about the tax that it saves. **A loss can be used up and save nothing,** as when it takes income that an allowance with `against` would have covered. And a loss that's given back and carried may still have lowered this year's tax, by raising an allowance or lowering an expense's floor. [REVIEWS.md](REVIEWS.md) has an example of each.
+- If you had filed only the part of each loss that wasn't carried, this year's tax would be the same.
+- If your losses had been smaller than that, by even a cent of what they kept from other kinds, something would be taxable under the same method.
 
 **Allowances and deductions**
 - Each allowance and each expense has a line with its name, its full amount, and what the tables allow of it at your income after losses.

@@ -429,6 +429,89 @@ pub proof fn forcing_never_pays(tables: Tables, filing: Filing, forced: Method) 
   )
 }
 
+// The two filings have the same income and expenses. Their losses may differ.
+spec fn is_same_year(a: Filing, b: Filing) -> Bool {
+  a.income == b.income and identical(a.expenses, b.expenses)
+}
+
+// Had only the part of each loss that wasn't carried been filed, the tax would be the same.
+pub proof fn no_cent_counts_twice(tables: Tables, filing: Filing, smaller: Filing, force: Method?) {
+  require prepare(tables, filing, force) succeeds, prepare(tables, smaller, force) succeeds
+  require is_same_year(filing, smaller)
+  require losses.is_uncarried_part(
+    filed_losses(smaller),
+    prepare(tables, filing, force).losses,
+    tables.losses,
+  )
+
+  spec sheet = prepare(tables, filing, force)
+  spec again = prepare(tables, smaller, force)
+  claim again.tax == sheet.tax
+
+  filed = filed_losses(filing)
+  refiled = filed_losses(smaller)
+  pool = filing.income.cents() - losses.cents_against_own(sheet.losses)
+  losses.smaller_losses_are_used_up(
+    sheet.losses, again.losses, filing.income, tables.losses, filed, refiled, pool,
+  )
+  losses.uncarried_parts_add_up(refiled, filed, sheet.losses, tables.losses)
+  after_own = losses.left_after_own(filing.income, tables.losses, filed)
+  others = losses.cents_against_other(sheet.losses)
+  kept = losses.cents_against_other(again.losses)
+  prove losses.left_after_own(smaller.income, tables.losses, refiled) == after_own
+  prove kept == unneeded.cents_needed(tables, filing, sheet.method, after_own, others)
+  prove again.assessment(sheet.method).taxable.units
+    == unneeded.cents_taxable_keeping(tables, filing, sheet.method, after_own, kept)
+  if kept < others {
+    prove sheet.assessment(sheet.method).taxable == 0
+    prove again.assessment(sheet.method).taxable == 0
+    prove again.tax == 0 and sheet.tax == 0
+  } else {
+    prove stacking.losses_in(again.standard.layers) == stacking.losses_in(sheet.standard.layers)
+    prove again.income_after_losses == sheet.income_after_losses
+    prove again.allowances == sheet.allowances
+    prove again.itemized.deduction == sheet.itemized.deduction
+    prove again.standard.tax == sheet.standard.tax
+    prove again.itemized.tax == sheet.itemized.tax
+  }
+}
+
+// Had the losses kept any less from other kinds, something would be taxable under that method.
+pub proof fn every_kept_cent_was_needed(
+  tables: Tables,
+  filing: Filing,
+  smaller: Filing,
+  force: Method?,
+) {
+  require prepare(tables, filing, force) succeeds, prepare(tables, smaller, force) succeeds
+  require is_same_year(filing, smaller)
+  require losses.is_within_takings(
+    filed_losses(smaller),
+    prepare(tables, filing, force).losses,
+    tables.losses,
+  )
+
+  spec sheet = prepare(tables, filing, force)
+  spec again = prepare(tables, smaller, force)
+  spec filed = filed_losses(filing)
+  spec refiled = filed_losses(smaller)
+  spec used = tables.losses.sum(loss => losses.cents_available(loss, filed))
+    - losses.cents_carried(sheet.losses)
+  claim if tables.losses.sum(loss => losses.cents_available(loss, refiled)) < used {
+    again.assessment(sheet.method).taxable > 0
+  }
+
+  pool = filing.income.cents() - losses.cents_against_own(sheet.losses)
+  losses.smaller_losses_are_used_up(
+    sheet.losses, again.losses, filing.income, tables.losses, filed, refiled, pool,
+  )
+  after_own = losses.left_after_own(filing.income, tables.losses, filed)
+  kept = losses.cents_against_other(again.losses)
+  prove losses.left_after_own(smaller.income, tables.losses, refiled) == after_own
+  prove again.assessment(sheet.method).taxable.units
+    == unneeded.cents_taxable_keeping(tables, filing, sheet.method, after_own, kept)
+}
+
 // A kind's own allowances take no more than losses left of it. All else that's deducted from it is
 // covered by the method's deduction and the allowances that have no kind.
 spec fn keeps_kinds_apart(assessment: Assessment, lines: [AllowanceLine]) -> Bool {

@@ -304,6 +304,82 @@ pub proof fn giving_back_keeps_takings(
   claim is_set_against_other(after, losses, income.cents() - cents_against_own(after))
 }
 
+// Each loss of `smaller` is what it took from its own kind in `lines`, and no more of the rest than
+// it took from the others.
+pub spec fn is_within_takings(smaller: Filed, lines: [LossLine], losses: [Loss]) -> Bool {
+  lines.size == losses.size and every at, line in lines {
+    0 <= cents_available(losses[at], smaller) - line.against_own.units <= line.against_other.units
+  }
+}
+
+// Each loss of `smaller` is the part of it that `lines` don't carry.
+pub spec fn is_uncarried_part(smaller: Filed, lines: [LossLine], losses: [Loss]) -> Bool {
+  lines.size == losses.size and every at, line in lines {
+    cents_available(losses[at], smaller) == line.available.units - line.carried.units
+  }
+}
+
+pub proof fn uncarried_parts_add_up(
+  smaller: Filed,
+  filed: Filed,
+  lines: [LossLine],
+  losses: [Loss],
+) {
+  require is_uncarried_part(smaller, lines, losses)
+  require every at, line in lines { line.available.units == cents_available(losses[at], filed) }
+
+  claim losses.sum(loss => cents_available(loss, smaller))
+    == losses.sum(loss => cents_available(loss, filed)) - cents_carried(lines)
+
+  if losses.size > 0 {
+    last = losses.size - 1
+    uncarried_parts_add_up(smaller, filed, lines[..last], losses[..last])
+  }
+}
+
+// Losses within those takings take the same from their own kinds, and all the rest from the others.
+pub proof fn smaller_losses_are_used_up(
+  lines: [LossLine],
+  again: [LossLine],
+  income: Income,
+  losses: [Loss],
+  filed: Filed,
+  smaller: Filed,
+  pool: Int,
+) {
+  require is_set_against_own(lines, income, losses, filed)
+  require is_set_against_own(again, income, losses, smaller)
+  require is_set_against_other(lines, losses, pool)
+  require is_within_takings(smaller, lines, losses)
+
+  claim every kind: Kind {
+    cents_left(income, kind, losses, smaller) == cents_left(income, kind, losses, filed)
+  }
+
+  claim cents_against_own(again) == cents_against_own(lines)
+  claim if is_set_against_other(again, losses, pool) {
+    cents_against_other(again) <= cents_against_other(lines)
+      and cents_against_own(again) + cents_against_other(again)
+        == losses.sum(loss => cents_available(loss, smaller))
+  }
+
+  if losses.size > 0 {
+    last = losses.size - 1
+    smaller_losses_are_used_up(
+      lines[..last],
+      again[..last],
+      income,
+      losses[..last],
+      filed,
+      smaller,
+      pool,
+    )
+    prove if is_set_against_other(again, losses, pool) {
+      is_set_against_other(again[..last], losses[..last], pool)
+    }
+  }
+}
+
 // The last listed gets its share of `total` first, and each gets at most what it took from other
 // kinds.
 pub fn give_back(take lines: List<LossLine>, total: Money) -> List<LossLine> {
