@@ -90,12 +90,15 @@ test "a mistake in the filing is named" with scenarios {
     (`{"Income": {}}`, "filing: line 1: Income isn't allowed here. Did you mean income?"),
     (`{"income": {"wages": 1, "wages": 2}}`, `filing: "income.wages": appears twice`),
     (`{"income": {"wages": 92233720368547758.08}}`, `filing: "income.wages": is out of range`),
-    (`{"income": {}, "carried_in": {"solar": -1}}`, `filing: "carried_in.*": can't be negative`),
+    (
+      `{"income": {}, "carried_in": {"solar": -1}}`,
+      `filing: "carried_in.solar": can't be negative`,
+    ),
     (
       `{"income": {}, "expenses": {"Medical": 1}}`,
       `the tables have no itemized deduction for the expense "Medical"`,
     ),
-    (`{"income": {}, "expenses": {"a": 1, "a": 2}}`, `filing: "expenses.*": appears twice`),
+    (`{"income": {}, "expenses": {"a": 1, "a": 2}}`, `filing: "expenses.a": appears twice`),
     (
       `{"income": {}, "expenses": {"yacht": 1}}`,
       `the tables have no itemized deduction for the expense "yacht"`,
@@ -141,7 +144,7 @@ test "a mistake in the tables is named" with scenarios {
     (
       "withdrawal",
       "withdrawl",
-      `"allowances.*": line 20: withdrawl isn't allowed here. Did you mean withdrawal?`,
+      `"allowances.personal": line 20: withdrawl isn't allowed here. Did you mean withdrawal?`,
     ),
     (`"kind": "expiring", `, "", `"credits[0].kind": is needed`),
     ("education", "solar", `"credits": two credits have the same name`),
@@ -295,8 +298,8 @@ test "a mistake in the filing's losses is named" with scenarios {
   field = each("losses", "losses_carried_in")
   (amounts, message) = each(
     (`{"farm": 1}`, `the loss "farm" isn't in the tables`),
-    (`{"shares": -1}`, "filing: \"{field}.*\": can't be negative"),
-    (`{"shares": 1, "shares": 2}`, "filing: \"{field}.*\": appears twice"),
+    (`{"shares": -1}`, "filing: \"{field}.shares\": can't be negative"),
+    (`{"shares": 1, "shares": 2}`, "filing: \"{field}.shares\": appears twice"),
   )
   with_example(() => {
     write_file("tables", loss_tables)
@@ -308,13 +311,13 @@ test "a mistake in the filing's losses is named" with scenarios {
 
 test "a mistake in the tables' losses is named" with scenarios {
   (right, wrong, message) = each(
-    ("business", "shares", `"losses": two losses have the same name`),
+    ("business", "shares", `"losses": two losses have the same name (the loss "shares")`),
     (
       `"against": "gains"`,
       `"against": "rent"`,
-      `"losses[0].against": must be wages, other, interest, dividends or gains`,
+      `"losses[0].against": must be wages, other, interest, dividends or gains (the loss "shares")`,
     ),
-    (`"limit": 0`, `"limit": -0.01`, `"losses[2].limit": can't be negative`),
+    (`"limit": 0`, `"limit": -0.01`, `"losses[2].limit": can't be negative (the loss "rental")`),
   )
   expect_refusal("tables", loss_tables.replace(right, wrong), "tables: {message}")
 }
@@ -344,7 +347,7 @@ test "an allowance against what's no kind of income is refused" with scenarios {
   expect_refusal(
     "tables",
     exempt_tables.replace(`"interest"`, wrong),
-    `tables: "allowances.*.against, line 9": must be wages, other, interest, dividends or gains`,
+    `tables: "allowances.savings.against, line 9": must be wages, other, interest, dividends or gains`,
   )
 }
 
@@ -353,4 +356,43 @@ test "an allowance against null is one with no kind" with scenarios {
     write_file("tables", example_tables.replace(`"withdrawal"`, `"against": null, "withdrawal"`))
     expect run_command("tables filing --json") == CommandResult { stdout: example_json }
   })
+}
+
+test "a refused entry of the filing is named, and the others aren't" with scenarios {
+  (field, message) = each(
+    (`"expenses": {"medical": -5}`, `"expenses.medical": can't be negative`),
+    (`"expenses": {"medical": 1, "medical": 2}`, `"expenses.medical": appears twice`),
+    (
+      `"losses_carried_in": {"shares": 5, "business": "1,000"}`,
+      `"losses_carried_in.business": isn't valid`,
+    ),
+    (
+      `"carried_in": {"solar": 1.001}`,
+      `"carried_in.solar": must have at most 2 digits after the point`,
+    ),
+    (`"expenses": {"\u00e9l\u00e8ve\n2": -1}`, `"expenses.élève\x0a2": can't be negative`),
+    (`"expenses": {"a": 1, "\u0061": 1}`, `"expenses.a": appears twice`),
+  )
+  mark = each("", "\u{feff}")
+  expect_refusal("filing", mark + `{"income": {}, ` + field + "}", "filing: {message}")
+}
+
+fn tables_with(field: Str) -> Text {
+  `{"brackets": {"ordinary": [{"from": 0, "percent": 10}]}, ` + field + "}"
+}
+
+test "a refused entry of the tables is named" with scenarios {
+  (field, message) = each(
+    (
+      `"allowances": {"savings": {"amount": 1, "against": "rent"}}`,
+      `"allowances.savings.against": must be wages, other, interest, dividends or gains`,
+    ),
+    (`"allowances": {"savings": {}}`, `"allowances.savings.amount": is needed`),
+    (
+      `"itemized_deductions": {"medical": {"floor_percent": 200}}`,
+      `"itemized_deductions.medical.floor_percent": must be from 0 to 100`,
+    ),
+    (`"losses": [{"against": "gains"}]`, `"losses[0].name": is needed`),
+  )
+  expect_refusal("tables", tables_with(field), "tables: {message}")
 }
