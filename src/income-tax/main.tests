@@ -396,3 +396,65 @@ test "a refused entry of the tables is named" with scenarios {
   )
   expect_refusal("tables", tables_with(field), "tables: {message}")
 }
+
+// A field whose entries go by name, with a good value and wrong ones. NAME stands for the name.
+data Named { file: Str, field: Str, good: Str, wrong: List<Str> }
+
+fn named_fields() -> List<Named> {
+  amounts: List<Str> = ["NAME: -1", "NAME: 0.001", `NAME: "1,000"`, "NAME: null", "NAME: [1]"]
+  filed = ["expenses", "carried_in", "losses", "losses_carried_in"].map(field => {
+    Named { file: "filing", field, good: "NAME: 1", wrong: amounts }
+  })
+
+  filed + [
+    Named {
+      file: "tables",
+      field: "itemized_deductions",
+      good: `NAME: {}`,
+      wrong: ["NAME: 1", `NAME: {"cap": -1}`, `NAME: {"x": 1}`, `NAME: {"cap": 1, "cap": 1}`],
+    },
+    Named {
+      file: "tables",
+      field: "allowances",
+      good: `NAME: {"amount": 1}`,
+      wrong: [
+        `NAME: {}`,
+        `NAME: {"against": 1}`,
+        `NAME: {"amount": 1, "withdrawal": {"above": 1}}`,
+      ],
+    },
+    Named {
+      file: "tables",
+      field: "losses",
+      good: `{"name": NAME, "against": "gains"}`,
+      wrong: [`{"name": NAME}`, `{"limit": -1, "name": NAME}`, `{"x": 1, "name": NAME}`],
+    },
+  ]
+}
+
+test "whatever is wrong with an entry, one line has its whole name" (text: Text) with scenarios {
+  name = text + each("", "*.\"\\\n[1]é".repeat(20)) + "!"
+  shown = system.unquoted_line(" {name}").unquoted()[1..]
+  with_example(() => {
+    for named in named_fields() {
+      good = named.good.replace("NAME", json.quote(name))
+      for wrong in named.wrong.map(it => it.replace("NAME", json.quote(name)))
+          + ["{good}, {good}"] {
+        neighbors = [`"north"`, `"south"`].map(it => named.good.replace("NAME", it))
+        entries = neighbors.join(",\n{wrong},\n")
+        value = if named.good.starts_with("NAME") { "\{{entries}}" } else { "[{entries}]" }
+        field = "\"{named.field}\": {value}"
+        write_file("tables", if named.file == "tables" { tables_with(field) } else { loss_tables })
+        write_file("filing", if named.file == "filing" { "\{{field}}" } else { first_year })
+
+        ran = run_command("tables filing")
+        expect (ran.exit_code, ran.stdout, ran.stderr.count("\n")) == (1, "", 1)
+        expect ran.stderr.starts_with("income-tax: {named.file}: \"{named.field}")
+        expect ran.stderr.contains(shown)
+
+        rest = ran.stderr.replace(shown, "")
+        expect not rest.contains("north") and not rest.contains("south")
+      }
+    }
+  })
+}
