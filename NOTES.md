@@ -1,7 +1,7 @@
 # Notes
 
 ## Open questions about the spec
-None.
+- Does the ticket's "entry of `losses` that goes by name" include the tables' list of losses, or only the filing's? It's taken to include both, so the loss's name follows the reason. `credits` isn't in the ticket's list, so a refused credit in the tables still has only its position, and a repeated one isn't named.
 
 ## Rules that must always hold
 1. I get the deduction method that gives me less tax, unless I force the other. In a tie, I get the one that carries more loss, and then the standard deduction.
@@ -33,4 +33,5 @@ None.
 - An unknown expense is refused even when the standard deduction is forced, since the worksheet shows both methods.
 - A JSON field that's unknown, or is given twice, is refused. Names must match exactly, including their case and spaces. Any text is a name, even an empty one.
 - An allowance whose `against` is `null` has none, as with the other optional fields.
+- A refusal escapes any control character in a name, as in `\x0a`. A file that isn't valid JSON is refused by the position of the mistake, and not by an entry's name.
 - An amount in JSON may be in quotes, as in `"5.25"`. One with a comma in it is refused.

@@ -11,6 +11,8 @@ A Stet library, with a small command, that works out a year's income tax from yo
 
 The first prints [example/worksheet.txt](example/worksheet.txt), and the last [example/worksheet.json](example/worksheet.json). `--force` takes `standard` or `itemized`. The command exits with 1 if the tables or the filing are refused, and with 2 for a wrong option, a file that can't be read or output that can't be written, as on a full disk or a closed pipe.
 
+A refusal is one line. If it's for one expense, allowance, loss or carried-in credit, or for an expense's rule, it has that entry's name, as in `filing.json: "expenses.medical": can't be negative`.
+
 Amounts have at most two decimal places, and can't be negative, so a loss is given as a positive amount. The point is always a decimal point, and zeros at the end don't count as places: **`72.000` is read as 72**, even in quotes, and not as 72 thousand. Percentages are from 0 to 100, with at most four places. The example's figures are made up.
 
 **The tables** ([example](example/tables.json)) need only `brackets.ordinary`.
@@ -165,7 +167,7 @@ It's also proved that `prepare` never panics. So long as all the amounts togethe
 
 - The printed worksheet. Tests read it back on random inputs, to see that its figures are right and add up, and that the "Against", "Unused" and "Applied" columns appear only if an allowance has `against`. Its spacing and commas are compared only on examples.
 - Reading and writing JSON. That includes refusing an `against` that's no kind of income, giving one year's `carry_forward` and `loss_carry_forward` to the next year, and reading a worksheet that was saved before there were losses.
-- The options, the exit codes, and which reason a refusal gives.
+- The options, the exit codes, and which reason and which name a refusal gives.
 - That another project can add the library, and use its types.
 
 That allowances never grow as your income *before* losses rises is only tested too.

@@ -6,6 +6,7 @@ import json { Json }
 import system
 import tax { Filing, Method, Tables }
 import tax/report
+import ./refusals
 
 // Works out a year's income tax, and shows where it comes from.
 data Options {
@@ -24,7 +25,9 @@ type Failure = bad_usage(cli.Error) | refused(Text) | io_failed(Text)
 // An unknown field is refused, since a misspelled one would silently change the tax.
 fn read_json<T: Json + Owned>(file: cli.File) -> T {
   source = io.read(file.path()) catch e { fail Failure.io_failed(e.unquoted()) }
-  json.decode_strict<T>(source) catch e { fail Failure.refused("{file.path()}: {e}") }
+  json.decode_strict<T>(source) catch e {
+    fail Failure.refused("{file.path()}: {refusals.message(source, e)}")
+  }
 }
 
 // The other ways to print end the program with their own exit code if the reader has gone.

@@ -372,6 +372,8 @@ test "a refused entry of the filing is named, and the others aren't" with scenar
     ),
     (`"expenses": {"\u00e9l\u00e8ve\n2": -1}`, `"expenses.élève\x0a2": can't be negative`),
     (`"expenses": {"a": 1, "\u0061": 1}`, `"expenses.a": appears twice`),
+    (`"expenses": {"a": 1, "": -1}`, `"expenses.": can't be negative`),
+    (`"losses": [{"name": "a"}, {"name": "a"}]`, `"losses": must be an object`),
   )
   mark = each("", "\u{feff}")
   expect_refusal("filing", mark + `{"income": {}, ` + field + "}", "filing: {message}")
