@@ -460,3 +460,16 @@ test "whatever is wrong with an entry, one line has its whole name" (text: Text)
     }
   })
 }
+
+test "--force can't be given twice" with scenarios {
+  with_example(() => {
+    write_file("tables", tables_with(`"standard_deduction": 20000`))
+    write_file("filing", `{"income": {"wages": 60000}}`)
+    expect worksheet("tables filing --force standard").tax == 4_000
+    expect worksheet("tables filing --force itemized").tax == 6_000
+
+    (first, second) = each(("standard", "itemized"), ("itemized", "standard"))
+    ran = run_command("tables filing --force {first} --force {second}")
+    expect (ran.exit_code, ran.stdout) == (2, "")
+  })
+}
