@@ -9,7 +9,7 @@ A Stet library, with a small command, that works out a year's income tax from yo
     tmp/income-tax example/tables.json example/filing.json --force standard
     tmp/income-tax example/tables.json example/filing.json --json
 
-The first prints [example/worksheet.txt](example/worksheet.txt), and the last [example/worksheet.json](example/worksheet.json). `--force` takes `standard` or `itemized`. The command exits with 1 if the tables or the filing are refused, and with 2 for a wrong option, a file that can't be read or output that can't be written, as on a full disk or a closed pipe.
+The first prints [example/worksheet.txt](example/worksheet.txt), and the last [example/worksheet.json](example/worksheet.json). `--force` takes `standard` or `itemized`. The command exits with 1 if the tables or the filing are refused, and with 2 for a wrong option, `--force` given twice, a file that can't be read or output that can't be written, as on a full disk or a closed pipe.
 
 A refusal is one line. If it's for one expense, allowance, loss or carried-in credit, or for an expense's rule, it has that entry's name, as in `filing.json: "expenses.medical": can't be negative`.
 

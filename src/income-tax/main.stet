@@ -36,7 +36,7 @@ fn print(output: Str) {
 }
 
 fn run() {
-  options = cli.read<Options>("income-tax", prints_help: false) catch e {
+  options = cli.read<Options>("income-tax", reject_repeats: true, prints_help: false) catch e {
     if e.reason != :help { fail Failure.bad_usage(e) }
     return print(e.help.map(line => "{line}\n").join(""))
   }
