@@ -29,9 +29,9 @@
 - Each line of the brackets, each withdrawal and each floor is rounded to the nearest cent by itself, with half a cent going up. So the printed lines add up, but their total can be a few cents from a tax that's rounded once, and a cent more of income can lower the tax by a cent.
 - Wages and `other` income always use the ordinary schedule, and so does investment income that has none of its own.
 - Everything in the tables' allowances and credits is taken to apply to this filer. The library decides no eligibility, and credits don't shrink with income.
-- To use a carried-in credit that has no new amount this year, list it in the tables with an amount of 0. If it's listed as `expiring`, this is its last year.
+- If a carried-in credit is listed as `expiring`, this is its last year.
 - An unknown expense is refused even when the standard deduction is forced, since the worksheet shows both methods.
 - A JSON field that's unknown, or is given twice, is refused. Names must match exactly, including their case and spaces. Any text is a name, even an empty one.
-- An allowance whose `against` is `null` has none, as with the other optional fields.
-- A refusal escapes any control character in a name, as in `\x0a`. A file that isn't valid JSON is refused by the position of the mistake, and not by an entry's name.
+- `null` means none for a separate schedule, an expense's `cap`, an allowance's `withdrawal` or `against`, and a loss's `limit`. It's refused for any other field, even one that may be left out.
+- A refusal escapes any control character in a name, as in `\x0a`. A file that isn't valid JSON or valid Unicode is refused as a whole, with no entry's name.
 - An amount in JSON may be in quotes, as in `"5.25"`. One with a comma in it is refused.

@@ -28,6 +28,8 @@ Amounts have at most two decimal places, and can't be negative, so a loss is giv
 
 **A refundable credit that's listed first can waste a later credit.** It uses up tax that the later one could have paid. With 500 of tax, an `expiring` 500 and then a `refundable` 500 get you a refund of 500. The other way round there's no refund, and the expiring credit is lost. So list refundable credits last, unless your rules say otherwise.
 
+**Last year's tables, if you reuse them, grant each credit's `amount` again,** on top of what's carried in. To use only what's carried in, list the credit with an `amount` of 0.
+
 **The filing** ([example](example/filing.json)) needs only `income`.
 
 | Field | What it holds |
@@ -52,6 +54,8 @@ If both methods give the same tax, the one that carries more loss is chosen, and
 Say that wages are 20,000, and an allowance of 20,000 is withdrawn at 50% above 17,000. A loss that takes 3,000 of the wages leaves nothing taxable. So would one of 1,000, since at an income of 19,000 the allowance is 19,000. So 2,000 is given back and carried.
 
 **If anything is taxable after losses, nothing is given back.** The loss then counts as used, even where it saved nothing, because it took exempt income, income that's taxed at 0%, or tax that a credit would have paid.
+
+**The order of two losses against one kind can change this year's tax, if one has a limit.** With [the example's tables](example/losses/tables.json), take wages of 60,000, other income of 5,000, and losses of 5,000 each for `business` and `rental`. `business` takes the other income, so `rental`, whose limit is 0, is all carried, and the tax is 6,000. With `rental` listed first, both are used, and the tax is 5,000.
 
 In JSON, `total_income` and each layer's `income` are before losses. `income_after_losses` is what's left, and a layer's `losses` is what they took from that kind. The worksheet's `losses` has a line for each in the tables, whose `available` less `against_own` and `against_other`, plus `given_back`, is its `carried`.
 

@@ -1,5 +1,7 @@
 # Reviews
 
+The owner has since settled the questions below. [The README](README.md#losses) has the rules that hold now.
+
 ## 2027-01-07, at 983fb4b: no bug found
 
 ### What I tried

@@ -485,3 +485,14 @@ test "with a cent less of what a loss kept, something would be taxable" (case: C
     }
   }
 }
+
+test "the README's two losses against one kind, in both orders" {
+  facts = Filing {
+    income: Income { wages: 60_000, other: 5_000 },
+    losses: amounts([("business", 5_000), ("rental", 5_000)]),
+  }
+
+  expect prepare(loss_tables, facts).tax == 6_000
+  expect prepare(Tables { ..loss_tables, losses: loss_tables.losses.reversed() }, facts).tax
+    == 5_000
+}
