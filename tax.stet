@@ -346,6 +346,10 @@ pub fn prepare(tables: Tables, filing: Filing, force: Method? = none) -> Workshe
   expenses = itemizing.itemize(filing.expenses, tables.itemized_deductions, income_after_losses)
   total_expenses = money.sum(expenses.map(line => line.allowed))
 
+  prove if cents_in_all(tables, filing) <= money.max_money.units {
+    max(tables.standard_deduction, total_expenses).units + general.units <= money.max_money.units
+  }
+
   standard = methods.assess(
     filing.income, tables.brackets, tables.standard_deduction, general, offset.taken,
     allowed.exempt,
@@ -355,8 +359,8 @@ pub fn prepare(tables: Tables, filing: Filing, force: Method? = none) -> Workshe
   )
 
   others = offset.after_own.total() - income_after_losses
-  spec lowered =
-    losses.lowered(losses.left_after_own(filing.income, tables.losses, filed), others.units)
+  spec after_own = losses.left_after_own(filing.income, tables.losses, filed)
+  spec lowered = losses.lowered(after_own, others.units)
   prove others.units == losses.cents_against_other(offset.lines)
   prove lowered == stacking.stack_left(filing.income, offset.taken)
   prove lowered.cents() == income_after_losses.units
@@ -383,14 +387,14 @@ pub fn prepare(tables: Tables, filing: Filing, force: Method? = none) -> Workshe
   proof losses.giving_back_keeps_takings(loss_lines, before, filing.income, tables.losses, filed)
 
   prove given_back.units
-    == others.units - unneeded.cents_needed(
-      tables,
-      filing,
-      method,
-      losses.left_after_own(filing.income, tables.losses, filed),
-      others.units,
-    )
+    == others.units - unneeded.cents_needed(tables, filing, method, after_own, others.units)
   prove losses.cents_carried(loss_lines) == losses.cents_carried(before) + given_back.units
+
+  prove if cents_in_all(tables, filing) <= money.max_money.units {
+    filing.paid.units
+        + tables.credits.sum(credit => credits.cents_available(credit, filing.carried_in))
+      <= money.max_money.units
+  }
 
   credit_lines = credits.use_in_order(tables.credits, filing.carried_in, tax)
   prove settling.cents_paid_out(credit_lines)
@@ -463,14 +467,15 @@ pub proof fn no_cent_counts_twice(tables: Tables, filing: Filing, smaller: Filin
   prove again.assessment(sheet.method).taxable.units
     == unneeded.cents_taxable_keeping(tables, filing, sheet.method, after_own, kept)
   if kept < others {
+    // Something was given back, so nothing is taxable either way.
     prove sheet.assessment(sheet.method).taxable == 0
     prove again.assessment(sheet.method).taxable == 0
     prove again.tax == 0 and sheet.tax == 0
   } else {
+    // Nothing was given back, so the losses take just what they did.
     prove stacking.losses_in(again.standard.layers) == stacking.losses_in(sheet.standard.layers)
     prove again.income_after_losses == sheet.income_after_losses
     prove again.allowances == sheet.allowances
-    prove again.itemized.deduction == sheet.itemized.deduction
     prove again.standard.tax == sheet.standard.tax
     prove again.itemized.tax == sheet.itemized.tax
   }

@@ -176,6 +176,7 @@ pub fn allow(allowances: Map<Text, Allowance>, income: Income) -> Allowed {
     lines.push(line)
   }
 
+  proof totals_follow_table(lines, allowances, income.cents())
   Allowed { lines, exempt }
 }
 
@@ -198,6 +199,18 @@ pub proof fn all_general(lines: [AllowanceLine], allowances: Map<Text, Allowance
   claim cents_applied(lines) == lines.sum(line => line.allowed.units)
 
   prove every line in lines { line.against is none and line.unused is none }
+}
+
+proof fn totals_follow_table(
+  lines: [AllowanceLine],
+  allowances: Map<Text, Allowance>,
+  income: Int,
+) {
+  require is_allowed(lines, allowances, income)
+
+  claim every kind: Kind {
+    cents_against(lines, kind) == cents_left_against(allowances.values(), kind, income)
+  }
 }
 
 pub proof fn shrink_together(allowances: [Allowance], lower: Int, higher: Int) {

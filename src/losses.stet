@@ -264,6 +264,7 @@ pub fn set_against(
   // A loss that has anything left has emptied its own kind, so all that it finds is of other kinds.
   spec own = cents_against_own(lines)
   for at, edit line in lines {
+    // The lines before `at` have had their second round, and the rest have had only their first.
     invariant is_set_against_own(lines, income, losses, filed) and cents_against_own(lines) == own
     invariant is_set_against_other(lines[..at], losses[..at], income.cents() - own)
     invariant is_taken(taken, income, losses, filed, cents_against_other(lines[..at]))
