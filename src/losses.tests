@@ -1,10 +1,10 @@
+import ./samples { amounts }
+
 const losses: Losses = [
   Loss { name: "shares", against: :gains, limit: 30 },
   Loss { name: "business", against: :other },
   Loss { name: "rental", against: :other, limit: 0 },
 ]
-
-fn amounts(pairs: [(Text, Money)]) -> Map<Text, Money> { Map.of(pairs, pair => pair) }
 
 // What each loss took from its own kind, what it took from the others, and what it carries.
 fn parts(lines: [LossLine]) -> List<(Money, Money, Money)> {
