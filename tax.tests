@@ -89,6 +89,18 @@ test "one year's unused credit pays the next year's tax" {
   expect second.carry_forward.is_empty()
 }
 
+test "a refundable credit that's listed first can waste a later credit" {
+  study = Credit { name: "study", kind: :expiring, amount: 500 }
+  work = Credit { name: "work", kind: :refundable, amount: 500 }
+  facts = Filing { income: Income { wages: 15_000 } }
+
+  sheet = prepare(Tables { ..example_tables(), credits: [study, work] }, facts)
+  expect (sheet.tax, sheet.settlement.owed, sheet.settlement.refund) == (500, 0, 500)
+
+  swapped = prepare(Tables { ..example_tables(), credits: [work, study] }, facts)
+  expect (swapped.tax, swapped.settlement.owed, swapped.settlement.refund) == (500, 0, 0)
+}
+
 // What losses take.
 
 test "a loss takes its own kind and then its limit, and the next year uses the rest" {

@@ -3,6 +3,7 @@
 import ./allowances { Allowance, Withdrawal }
 import ./brackets { Bracket }
 import ./cases { Case, Unit }
+import ./credits { Credit }
 import ./itemizing { Deduction }
 import ./samples {
   amounts, example_tables, exempt_tables, taken_by_kind, unused_allowances, with_allowance,
@@ -48,6 +49,29 @@ test "what a loss took from its own kind isn't given back" {
   expect (sheet.losses[0].against_own, sheet.losses[0].given_back) == (6_000, 0)
   expect (sheet.method, sheet.income_after_losses, sheet.tax) == (:standard, 0, 0)
   expect sheet.settlement.loss_carry_forward == amounts([("shares", 1_000.01)])
+}
+
+test "a loss that took income taxed at 0% is used up, if anything is taxable" {
+  sheet = prepare(example_tables(), Filing {
+    income: Income { gains: 40_000 },
+    losses: amounts([("business", 15_000)]),
+  })
+
+  expect (sheet.method, sheet.standard.taxable, sheet.tax) == (:standard, 15_000, 0)
+  expect sheet.losses.map(line => line.given_back) == [0, 0, 0]
+  expect sheet.settlement.loss_carry_forward.is_empty()
+}
+
+test "a loss is used up even if a credit would have paid the tax" {
+  study = Credit { name: "study", kind: :expiring, amount: 1_500 }
+  sheet = prepare(
+    Tables { ..example_tables(), credits: [study] },
+    Filing { income: Income { wages: 25_000 }, losses: amounts([("business", 5_000)]) },
+  )
+
+  expect (sheet.tax, sheet.settlement.owed, sheet.credits[0].unused) == (1_000, 0, 500)
+  expect sheet.settlement.carry_forward.is_empty()
+  expect sheet.settlement.loss_carry_forward.is_empty()
 }
 
 // Withdrawals and floors, which follow the income that's given back.
@@ -103,6 +127,14 @@ test "the part of a loss that lowered a floor is used up" {
   )
   expect (sheet.method, sheet.itemized.deduction, sheet.tax) == (:itemized, 20_100, 0)
   expect sheet.settlement.loss_carry_forward == amounts([("shares", 2_818.18)])
+}
+
+test "an expense that's held to its cap covers no more than the cap" {
+  var tables = example_tables()
+  tables.itemized_deductions["medical"] = Deduction { floor_percent: 5, cap: 19_000 }
+  sheet = prepare(tables, with_shares(Income { wages: 20_000 }, medical: 25_000))
+  expect (sheet.method, sheet.itemized.deduction, sheet.tax) == (:itemized, 19_000, 0)
+  expect sheet.settlement.loss_carry_forward == amounts([("shares", 2_000)])
 }
 
 // Allowances for one kind of income.
@@ -174,6 +206,18 @@ test "income goes back to its own kinds, the last taken first" {
   expect (blocked.tax, blocked.losses[0].carried) == (0, 0)
 }
 
+test "an allowance for one kind is withdrawn by the income that's given back" {
+  withdrawal = Withdrawal { above: 14_000, percent: 50 }
+  savings = Allowance { amount: 5_000, withdrawal, against: :interest }
+  tables = with_allowance(example_tables(), "savings", savings)
+  income = Income { interest: 6_000, dividends: 10_000 }
+  expect prepare(tables, Filing { income }).tax == 200
+
+  sheet = prepare(tables, with_shares(income))
+  expect (sheet.allowances[0].allowed, sheet.allowances[0].unused, sheet.tax) == (5_000, 2_000, 0)
+  expect sheet.settlement.loss_carry_forward == amounts([("shares", 1_666.66)])
+}
+
 // Ties between the methods.
 
 test "in a tie, the method that carries more loss wins, and then the standard deduction" {
@@ -214,6 +258,20 @@ test "a tie goes to the method that needs less of the loss, even with a smaller 
   expect (free.standard.tax, free.itemized.tax, free.itemized.deduction) == (0, 0, 19_800)
   expect (free.method, free.losses[0].carried) == (:standard, 2_700)
   expect prepare(listed, facts, force: :itemized).losses[0].carried == 2_545.45
+}
+
+test "a tie at 0% goes to the method that leaves nothing taxable" {
+  facts = Filing {
+    income: Income { gains: 40_000 },
+    expenses: amounts([("charity", 30_000)]),
+    losses: amounts([("business", 15_000)]),
+  }
+
+  free = prepare(example_tables(), facts)
+  expect (free.standard.tax, free.itemized.tax) == (0, 0)
+  expect (free.standard.taxable, free.itemized.taxable, free.method) == (15_000, 0, :itemized)
+  expect free.settlement.loss_carry_forward == amounts([("business", 5_000)])
+  expect prepare(example_tables(), facts, force: :standard).settlement.loss_carry_forward.is_empty()
 }
 
 // Drawn returns, filed again with smaller losses.
