@@ -255,3 +255,21 @@ test "an allowance comes off its own kind under both methods" {
   expect (sheet.method, sheet.tax) == (:itemized, 8_350)
   expect prepare(exempt_tables(), facts, force: :standard).tax == 8_750
 }
+
+// Refusals.
+
+test "a filing with several mistakes is refused for the earliest step's" {
+  facts = Filing {
+    income: Income {},
+    expenses: amounts([("yacht", 1)]),
+    carried_in: amounts([("wind", 1)]),
+  }
+
+  // The first allowance is too large to add to the deduction, and the second to the first.
+  one = with_allowance(example_tables(), "first", Allowance { amount: money.max_money })
+  two = with_allowance(one, "second", Allowance { amount: 1, against: :gains })
+  expect prepare(two, Filing { ..facts, losses: amounts([("farm", 1)]) }) fails UnknownLoss { .. }
+  expect prepare(two, facts) fails TooLarge {}
+  expect prepare(one, facts) fails UnknownExpense { .. }
+  expect prepare(one, Filing { ..facts, expenses: Map() }) fails TooLarge {}
+}

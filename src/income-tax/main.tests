@@ -109,6 +109,40 @@ test "an allowance against null is one with no kind" with scenarios {
   })
 }
 
+test "null for a separate schedule, a cap, a withdrawal or a limit means none" with scenarios {
+  // The tables leave a field out wherever they have its name in capitals.
+  tables = `{"brackets": {"ordinary": [{"from": 0, "percent": 10}] INTEREST DIVIDENDS GAINS},`
+    + `"itemized_deductions": {"medical": {"floor_percent": 5 CAP}},`
+    + `"allowances": {"personal": {"amount": 4000 WITHDRAWAL}},`
+    + `"losses": [{"name": "shares", "against": "gains" LIMIT}]}`
+  filing = `{"income": {"wages": 60000, "interest": 100, "dividends": 200, "gains": 9000},`
+    + `"expenses": {"medical": 9000}, "losses": {"shares": 8000}, `
+    + `"losses_carried_in": {"shares": 5000}}`
+
+  fields = ["interest", "dividends", "gains", "cap", "withdrawal", "limit"]
+  chosen = each(fields)
+  var left_out = copy tables
+  var with_null = tables.replace(chosen.upper_ascii(), ", \"{chosen}\": null")
+  for field in fields {
+    left_out = left_out.replace(field.upper_ascii(), "")
+    with_null = with_null.replace(field.upper_ascii(), "")
+  }
+
+  with_files(left_out, filing, () => {
+    expected = worksheet()
+    write_file("tables", with_null)
+    expect worksheet() == expected
+  })
+}
+
+test "zeros after the point aren't thousands, even in quotes" with scenarios {
+  with_files(example_tables, `{"income": {"wages": 72}}`, () => {
+    expected = worksheet()
+    write_file("filing", `{"income": {"wages": ` + each(`72.000`, `"72.000"`) + "}}")
+    expect worksheet() == expected
+  })
+}
+
 // The options.
 
 test "the example itemizes, unless it's forced not to" with scenarios {
@@ -191,6 +225,14 @@ test "what --json carries forward is next year's carried_in" with scenarios {
     write_filing("5000", carried)
     expect worksheet().credits[0].unused == 339.19
     expect printed_object("carry_forward") == "\{}"
+  })
+}
+
+test "last year's tables grant a credit again, on top of what's carried in" with scenarios {
+  with_files(example_tables, example_filing.replace(`"solar": 800`, `"solar": 839.19`), () => {
+    sheet = worksheet()
+    expect (sheet.credits[1].name, sheet.credits[1].available) == ("solar", 7_839.19)
+    expect (sheet.settlement.carry_forward.get("solar"), sheet.settlement.refund) == (878.38, 3_500)
   })
 }
 
@@ -405,6 +447,17 @@ test "a field of the tables can't be misspelled or missing" with scenarios {
     (tables_with(`"losses": [{"against": "gains"}]`), `"losses[0].name": is needed`),
   )
   expect_bad_tables(tables, message)
+}
+
+test "null is refused for the standard deduction and for a floor" with scenarios {
+  (field, message) = each(
+    (`"standard_deduction": null`, `"standard_deduction": is null`),
+    (
+      `"itemized_deductions": {"medical": {"floor_percent": null}}`,
+      `"itemized_deductions.medical.floor_percent": is null`,
+    ),
+  )
+  expect_bad_tables(tables_with(field), message)
 }
 
 test "the tables can't list a credit or a loss twice, and only the loss is named" with scenarios {
