@@ -2,10 +2,10 @@
 
 pub module
 
-import json { Json }
 import ./src/allowances
 import ./src/brackets
 import ./src/credits
+import ./src/inputs
 import ./src/itemizing
 import ./src/losses
 import ./src/methods
@@ -13,8 +13,11 @@ import ./src/money
 import ./src/settling
 import ./src/stacking
 import ./src/unneeded
+import ./src/worksheet
 
-// What callers need to build the tables and a filing.
+// The tables and a filing, and what callers need to build them.
+pub type Tables = inputs.Tables
+pub type Filing = inputs.Filing
 pub type Amount = money.Amount
 pub type Money = money.Money
 pub type Rate = money.Rate
@@ -33,7 +36,8 @@ pub type Credits = credits.Credits
 pub type CreditKind = credits.Kind
 pub type Method = methods.Method
 
-// The parts of a worksheet.
+// A worksheet and its parts.
+pub type Worksheet = worksheet.Worksheet
 pub type LossLine = losses.LossLine
 pub type AllowanceLine = allowances.AllowanceLine
 pub type ExpenseLine = itemizing.ExpenseLine
@@ -49,108 +53,6 @@ pub type UnknownLoss = losses.UnknownLoss
 pub type UnknownExpense = itemizing.UnknownExpense
 pub type BadCarry = credits.BadCarry
 pub type TooLarge = money.TooLarge
-
-// The year's rules, with the allowances and credits that this filer qualifies for.
-pub data Tables is Json {
-  brackets: Schedules,
-  standard_deduction: Money = 0,
-  itemized_deductions: Map<Text, Deduction> = Map(),
-  allowances: Map<Text, Allowance> = Map(),
-  credits: Credits = [],
-  losses: Losses = [],
-}
-
-// The year's facts.
-pub data Filing is Json {
-  income: Income,
-  expenses: Map<Text, Money> = Map(),           // By their names in `itemized_deductions`.
-  carried_in: Map<Text, Money> = Map(),         // Last year's `carry_forward`.
-  paid: Money = 0,                              // Tax that was withheld, or paid in advance.
-  losses: Map<Text, Money> = Map(),             // This year's, by their names in the tables.
-  losses_carried_in: Map<Text, Money> = Map(),  // Last year's `loss_carry_forward`.
-}
-
-// Every step from the income to the settlement, with the tax under both methods.
-pub data Worksheet is Json {
-  total_income: Money,  // Before losses.
-  losses: List<LossLine>,
-  income_after_losses: Money,
-  allowances: List<AllowanceLine>,
-  total_allowances: Money,  // After withdrawal, used or not.
-  expenses: List<ExpenseLine>,
-  standard: Assessment,
-  itemized: Assessment,
-  method: Method,
-  is_forced: Bool,
-  tax: Money,  // Under `method`, before credits.
-  credits: List<CreditLine>,
-  settlement: Settlement,
-}
-
-// A worksheet as JSON. One that was written before there were losses has none of their fields, and
-// no constant could be the default of `income_after_losses`.
-data WrittenWorksheet {
-  total_income: Money,
-  losses: List<LossLine> = [],
-  income_after_losses: Money? = none,
-  allowances: List<AllowanceLine>,
-  total_allowances: Money,
-  expenses: List<ExpenseLine>,
-  standard: Assessment,
-  itemized: Assessment,
-  method: Method,
-  is_forced: Bool,
-  tax: Money,
-  credits: List<CreditLine>,
-  settlement: Settlement,
-}
-
-pub Worksheet is StandIn {
-  fn stand_in(self) -> WrittenWorksheet {
-    WrittenWorksheet {
-      total_income: @total_income,
-      losses: @losses,
-      income_after_losses: @income_after_losses,
-      allowances: @allowances,
-      total_allowances: @total_allowances,
-      expenses: @expenses,
-      standard: @standard,
-      itemized: @itemized,
-      method: @method,
-      is_forced: @is_forced,
-      tax: @tax,
-      credits: @credits,
-      settlement: @settlement,
-    }
-  }
-
-  fn from_stand_in(take written: WrittenWorksheet) -> Worksheet? {
-    Worksheet {
-      total_income: written.total_income,
-      losses: written.losses,
-      income_after_losses: written.income_after_losses else written.total_income,
-      allowances: written.allowances,
-      total_allowances: written.total_allowances,
-      expenses: written.expenses,
-      standard: written.standard,
-      itemized: written.itemized,
-      method: written.method,
-      is_forced: written.is_forced,
-      tax: written.tax,
-      credits: written.credits,
-      settlement: written.settlement,
-    }
-  }
-}
-
-pub fn Worksheet.assessment(self, method: Method) -> read Assessment {
-  claim result == if method == :standard { @standard } else { @itemized }
-
-  match method {
-    :standard => @standard
-    :itemized => @itemized
-  }
-}
 
 spec fn filed_losses(filing: Filing) -> losses.Filed {
   losses.Filed { this_year: filing.losses, carried_in: filing.losses_carried_in }

@@ -1,12 +1,12 @@
 // Finds how much of what losses took from other kinds of income this year didn't need.
 
 import ./allowances
+import ./inputs { Filing, Tables }
 import ./itemizing
 import ./losses
 import ./methods { Method }
 import ./money { Amount, Money }
 import ./stacking { Income, Kind, Stack }
-import ../tax { Filing, Tables }
 
 spec fn cents_not_exempt(tables: Tables, income: Stack, kind: Kind) -> Int {
   exempt = allowances.cents_left_against(tables.allowances.values(), kind, income.cents())
