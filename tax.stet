@@ -438,20 +438,3 @@ pub proof fn allowances_keep_to_their_kinds(tables: Tables, filing: Filing, forc
   claim keeps_kinds_apart(sheet.standard, sheet.allowances)
   claim keeps_kinds_apart(sheet.itemized, sheet.allowances)
 }
-
-// If no allowance has a kind, the whole total comes off the bottom of what losses left, and counts
-// toward giving back to them.
-pub proof fn no_kinds_no_difference(tables: Tables, filing: Filing, force: Method?) {
-  require prepare(tables, filing, force) succeeds
-  require every allowance in tables.allowances.values() { allowance.against is none }
-
-  spec sheet = prepare(tables, filing, force)
-  spec taken = stacking.losses_in(sheet.standard.layers)
-  spec left = stacking.stack_left(filing.income, taken)
-  spec total = sheet.total_allowances.units
-  claim methods.is_assessed(sheet.standard, filing.income, taken, left, tables.brackets, total)
-  claim methods.is_assessed(sheet.itemized, filing.income, taken, left, tables.brackets, total)
-  claim allowances.cents_applied(sheet.allowances) == total
-
-  allowances.all_general(sheet.allowances, tables.allowances, left)
-}

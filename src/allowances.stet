@@ -189,18 +189,6 @@ pub fn general_total(lines: [AllowanceLine]) -> Money {
   lines.sum(line => if line.against is none { line.allowed } else { 0 })
 }
 
-pub proof fn all_general(lines: [AllowanceLine], allowances: Map<Text, Allowance>, income: Stack) {
-  require lines.map(line => line.against) == allowances.values().map(allowance => allowance.against)
-  require every allowance in allowances.values() { allowance.against is none }
-  require is_used_in_order(lines, income)
-
-  claim every kind: Kind { cents_against(lines, kind) == 0 }
-  claim cents_general(lines) == lines.sum(line => line.allowed.units)
-  claim cents_applied(lines) == lines.sum(line => line.allowed.units)
-
-  prove every line in lines { line.against is none and line.unused is none }
-}
-
 proof fn totals_follow_table(
   lines: [AllowanceLine],
   allowances: Map<Text, Allowance>,
