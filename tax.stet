@@ -5,6 +5,7 @@ pub module
 import ./src/allowances
 import ./src/brackets
 import ./src/credits
+import ./src/incomes
 import ./src/inputs
 import ./src/itemizing
 import ./src/losses
@@ -28,7 +29,7 @@ pub type Percent = money.Percent
 pub type Bracket = brackets.Bracket
 pub type Schedule = brackets.Schedule
 pub type Schedules = stacking.Schedules
-pub type Income = stacking.Income
+pub type Income = incomes.Income
 pub type Loss = losses.Loss
 pub type Losses = losses.Losses
 pub type Deduction = itemizing.Deduction
@@ -46,7 +47,7 @@ pub type AllowanceLine = allowances.AllowanceLine
 pub type ExpenseLine = itemizing.ExpenseLine
 pub type Assessment = methods.Assessment
 pub type Layer = stacking.Layer
-pub type IncomeKind = stacking.Kind
+pub type IncomeKind = incomes.Kind
 pub type Slice = brackets.Slice
 pub type CreditLine = credits.CreditLine
 pub type Settlement = settling.Settlement
@@ -100,9 +101,9 @@ pub fn prepare(tables: Tables, filing: Filing, force: Method? = none) -> Workshe
 
   others = offset.after_own.total() - income_after_losses
   spec after_own = losses.left_after_own(filing.income, tables.losses, filed)
-  spec lowered = losses.lowered(after_own, others.units)
+  spec lowered = after_own.lowered(others.units)
   prove others.units == losses.cents_against_other(offset.lines)
-  prove lowered == stacking.stack_left(filing.income, offset.taken)
+  prove lowered == incomes.stack_left(filing.income, offset.taken)
   prove lowered.cents() == income_after_losses.units
   prove total_expenses.units
     == itemizing.cents_itemized(filing.expenses, tables.itemized_deductions, lowered.cents())

@@ -1,7 +1,7 @@
 // Allowances, which are deducted under either method, and shrink as income rises.
 
+import ./incomes { Income, Kind, Stack, stack_of }
 import ./money { Money, Percent }
-import ./stacking { Income, Kind, Stack }
 
 // With `against`, it comes off that kind of income alone, and otherwise off the bottom of the
 // stack.
@@ -122,7 +122,7 @@ pub spec fn is_within_kinds(lines: [AllowanceLine], income: Stack) -> Bool {
 
 // `income` is what losses left. Each allowance is withdrawn by itself, against the whole of that.
 pub fn allow(allowances: Map<Text, Allowance>, income: Income) -> Allowed {
-  spec whole = stacking.stack_left(income, Income {})
+  spec whole = stack_of(income)
   claim fails == (income.cents() > money.max_money.units)
   claim if succeeds { is_allowed(result.lines, allowances, income.cents()) }
   claim if succeeds {
@@ -141,7 +141,7 @@ pub fn allow(allowances: Map<Text, Allowance>, income: Income) -> Allowed {
 
   claim if succeeds {
     income.covers(result.exempt)
-      and stacking.stack_left(income, result.exempt) == remaining(whole, result.lines)
+      and incomes.stack_left(income, result.exempt) == remaining(whole, result.lines)
   }
 
   claim if succeeds {
@@ -161,16 +161,16 @@ pub fn allow(allowances: Map<Text, Allowance>, income: Income) -> Allowed {
   for name, allowance in allowances {
     invariant is_used_in_order(lines, whole)
     invariant income.covers(exempt)
-      and stacking.stack_left(income, exempt) == remaining(whole, lines)
+      and incomes.stack_left(income, exempt) == remaining(whole, lines)
     invariant cents_applied(lines) == cents_general(lines) + exempt.cents()
     invariant every kind: Kind {
-      cents_applied_to(lines, kind) == stacking.cents_of_kind(exempt, kind)
+      cents_applied_to(lines, kind) == stack_of(exempt).of_kind(kind)
     }
 
     allowed = allowance.left_at(total)
     var line = AllowanceLine { name, amount: allowance.amount, allowed, against: allowance.against }
     if allowance.against is some(kind) {
-      line.unused = allowed - stacking.take_from(kind, allowed, income, edit exempt)
+      line.unused = allowed - incomes.take_from(kind, allowed, income, edit exempt)
     }
 
     lines.push(line)

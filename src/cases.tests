@@ -4,11 +4,12 @@
 import ./allowances { Allowance, Withdrawal }
 import ./brackets { Bracket, Schedule }
 import ./credits { Credit, Credits }
+import ./incomes { Income, Kind }
 import ./itemizing { Deduction }
 import ./losses { Loss }
 import ./methods { Method }
 import ./money { Amount, Money, Percent, Rate }
-import ./stacking { Income, Kind, Schedules }
+import ./stacking { Schedules }
 import ../tax { Filing, Tables }
 
 pub type Cents = Int where 0 <= it <= 300

@@ -5,12 +5,13 @@ import ./allowances { AllowanceLine }
 import ./brackets { Bracket, Slice }
 import ./cases { Case, Unit }
 import ./credits { CreditLine }
+import ./incomes { Kind }
 import ./itemizing { ExpenseLine }
 import ./losses { LossLine }
 import ./methods { Assessment, Method }
 import ./money { Amount, Money, Percent }
 import ./settling { Settlement }
-import ./stacking { Kind, Layer }
+import ./stacking { Layer }
 import ../tax { Filing, Tables, Worksheet }
 
 fn part(amount: Amount, percent: Percent) -> Money {

@@ -3,10 +3,11 @@
 import json { Json }
 import ./allowances { Allowance }
 import ./credits { Credits }
+import ./incomes { Income }
 import ./itemizing { Deduction }
 import ./losses { Losses }
 import ./money { Money }
-import ./stacking { Income, Schedules }
+import ./stacking { Schedules }
 
 // The year's rules, with the allowances and credits that this filer qualifies for.
 pub data Tables is Json {

@@ -1,8 +1,8 @@
 // Sets losses against income, first their own kind and then the others, and carries the rest.
 
+import ./incomes { Income, Kind, Stack, stack_of, stack_left, take_from }
 import ./money { Money }
 import ./names
-import ./stacking { Income, Kind, Stack, stack_left, take_from }
 
 // `against` is the loss's own kind. `limit` is the most that it may take from the others in a year.
 pub data Loss { name: Text, against: Kind, limit: Money? = none }
@@ -60,7 +60,7 @@ pub spec fn cents_carried(lines: [LossLine]) -> Int { lines.sum(line => line.car
 // What's left of a kind once these losses have each taken all that they can from their own.
 spec fn cents_left(income: Income, kind: Kind, losses: [Loss], filed: Filed) -> Int {
   own = losses.sum(loss => if loss.against == kind { cents_available(loss, filed) } else { 0 })
-  max(stacking.cents_of_kind(income, kind) - own, 0)
+  max(stack_of(income).of_kind(kind) - own, 0)
 }
 
 // Each loss has a line, and takes all that it can of what those before it left of its own kind.
@@ -109,33 +109,7 @@ pub spec fn is_taken(
   filed: Filed,
   others: Int,
 ) -> Bool {
-  is_lowered(stack_left(income, taken), left_after_own(income, losses, filed), others)
-}
-
-// What's left of each kind once `cents` have come off the bottom.
-pub spec fn lowered(before: Stack, cents: Int) -> Stack {
-  earned = before.wages + before.other
-  Stack {
-    wages: max(before.wages - cents, 0),
-    other: max(before.other - max(cents - before.wages, 0), 0),
-    interest: max(before.interest - max(cents - earned, 0), 0),
-    dividends: max(before.dividends - max(cents - earned - before.interest, 0), 0),
-    gains: max(before.gains - max(cents - earned - before.interest - before.dividends, 0), 0),
-  }
-}
-
-// The top of each kind is lower by `cents`, or is at zero. So they came off the bottom.
-spec fn is_lowered(after: Stack, before: Stack, cents: Int) -> Bool {
-  after.wages == max(before.wages - cents, 0)
-    and after.wages + after.other == max(before.wages + before.other - cents, 0)
-    and after.wages + after.other + after.interest
-      == max(before.wages + before.other + before.interest - cents, 0)
-    and after.wages + after.other + after.interest + after.dividends
-      == max(before.wages + before.other + before.interest + before.dividends - cents, 0)
-    and after.wages + after.other + after.interest + after.dividends + after.gains == max(
-      before.wages + before.other + before.interest + before.dividends + before.gains - cents,
-      0,
-    )
+  stack_left(income, taken) == left_after_own(income, losses, filed).lowered(others)
 }
 
 // Each loss gets what those after it leave of the total, up to what it took from other kinds.
@@ -180,7 +154,7 @@ fn take_from_bottom(wanted: Money, income: Income, edit taken: Income) -> Money 
 
   claim result.units == min(wanted.units, income.cents() - (old taken).cents())
   claim income.covers(taken) and taken.cents() == (old taken).cents() + result.units
-  claim is_lowered(stack_left(income, taken), stack_left(income, old taken), result.units)
+  claim stack_left(income, taken) == stack_left(income, old taken).lowered(result.units)
 
   var rest = wanted
   for kind in Kind.all { rest -= take_from(kind, rest, income, edit taken) }
@@ -189,7 +163,7 @@ fn take_from_bottom(wanted: Money, income: Income, edit taken: Income) -> Money 
 
 // What's left of each kind once `amount` has come off the bottom.
 pub fn less_from_bottom(income: Income, amount: Money) -> Income {
-  claim stack_left(result, Income {}) == lowered(stack_left(income, Income {}), amount.units)
+  claim stack_of(result) == stack_of(income).lowered(amount.units)
 
   var taken = Income {}
   _ = take_from_bottom(amount, income, edit taken)
@@ -233,7 +207,7 @@ pub fn set_against(
   }
 
   claim if succeeds {
-    stack_left(result.after_own, Income {}) == left_after_own(income, losses, filed)
+    stack_of(result.after_own) == left_after_own(income, losses, filed)
       and result.after_own.cents() == income.cents() - cents_against_own(result.lines)
   }
 

@@ -1,7 +1,8 @@
 // Works out the tax under a deduction method, and chooses between the two methods.
 
+import ./incomes { Income, Stack }
 import ./money { Money }
-import ./stacking { Income, Layer, Schedules, Stack }
+import ./stacking { Layer, Schedules }
 
 pub type Method = standard | itemized
 
@@ -44,7 +45,7 @@ pub fn assess(
 ) -> Assessment {
   proved require income.covers(losses) and income.less(losses).covers(exempt)
 
-  spec left = stacking.stack_left(income.less(losses), exempt)
+  spec left = incomes.stack_left(income.less(losses), exempt)
   claim fails == (max(income.cents(), deduction.units + allowances.units) > money.max_money.units)
   claim if succeeds {
     result.deduction == deduction

@@ -2,6 +2,7 @@
 
 import ./allowances
 import ./credits
+import ./incomes
 import ./inputs { Filing, Tables }
 import ./itemizing
 import ./losses
@@ -71,7 +72,7 @@ pub spec fn sets_losses_against_income(sheet: Worksheet, tables: Tables, filing:
 
 pub spec fn deducts_what_is_allowed(sheet: Worksheet, tables: Tables, filing: Filing) -> Bool {
   income = sheet.income_after_losses.units
-  by_kind = stacking.stack_left(filing.income, stacking.losses_in(sheet.standard.layers))
+  by_kind = incomes.stack_left(filing.income, stacking.losses_in(sheet.standard.layers))
 
   // Each line has what the tables allow at the income after losses.
   follows_the_tables = allowances.is_allowed(sheet.allowances, tables.allowances, income)
@@ -99,7 +100,7 @@ pub spec fn deducts_what_is_allowed(sheet: Worksheet, tables: Tables, filing: Fi
 // Under each method, every taxable cent is in one bracket, at its kind's place in the stack.
 pub spec fn taxes_every_cent_once(sheet: Worksheet, tables: Tables, filing: Filing) -> Bool {
   taken = stacking.losses_in(sheet.standard.layers)
-  left = allowances.remaining(stacking.stack_left(filing.income, taken), sheet.allowances)
+  left = allowances.remaining(incomes.stack_left(filing.income, taken), sheet.allowances)
   relief = allowances.cents_general(sheet.allowances)
   methods.is_assessed(sheet.standard, filing.income, taken, left, tables.brackets, relief)
     and methods.is_assessed(sheet.itemized, filing.income, taken, left, tables.brackets, relief)
@@ -145,7 +146,7 @@ pub spec fn carries_unneeded_losses(sheet: Worksheet, tables: Tables, filing: Fi
 
   // What's needed is judged by the same sum that gives the worksheet's taxable amounts.
   after_own = losses.left_after_own(filing.income, tables.losses, filed)
-  left = losses.lowered(after_own, losses.cents_against_other(sheet.losses))
+  left = after_own.lowered(losses.cents_against_other(sheet.losses))
   is_judged_alike = sheet.standard.taxable.units
       == unneeded.cents_taxable(tables, filing, :standard, left)
     and sheet.itemized.taxable.units == unneeded.cents_taxable(tables, filing, :itemized, left)

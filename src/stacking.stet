@@ -2,18 +2,8 @@
 // below it ended.
 
 import ./brackets { Bracket, Schedule, Slice }
+import ./incomes { Income, Kind, Stack, stack_of, stack_left }
 import ./money { Money }
-
-// From the bottom of the stack to the top. The last three are investment income.
-pub type Kind = wages | other | interest | dividends | gains
-
-pub data Income {
-  wages: Money = 0,
-  other: Money = 0,  // Anything else that isn't from investments, such as a pension.
-  interest: Money = 0,
-  dividends: Money = 0,
-  gains: Money = 0,
-}
 
 // A kind of investment income that has no schedule of its own uses the ordinary one.
 pub data Schedules {
@@ -34,61 +24,6 @@ pub data Layer {
   slices: List<Slice>,
 }
 
-pub fn Income.of_kind(self, kind: Kind) -> Money {
-  match kind {
-    :wages => @wages
-    :other => @other
-    :interest => @interest
-    :dividends => @dividends
-    :gains => @gains
-  }
-}
-
-pub fn Income.add(edit self, kind: Kind, amount: Money) {
-  match kind {
-    :wages => @wages += amount
-    :other => @other += amount
-    :interest => @interest += amount
-    :dividends => @dividends += amount
-    :gains => @gains += amount
-  }
-}
-
-// What's left of each kind.
-pub fn Income.less(self, taken: Income) -> Income {
-  proved require @covers(taken)
-
-  Income {
-    wages: @wages - taken.wages,
-    other: @other - taken.other,
-    interest: @interest - taken.interest,
-    dividends: @dividends - taken.dividends,
-    gains: @gains - taken.gains,
-  }
-}
-
-pub spec fn Income.cents(self) -> Int {
-  @wages.units + @other.units + @interest.units + @dividends.units + @gains.units
-}
-
-pub fn Income.total(self) -> Money fails money.TooLarge {
-  claim fails == (@cents() > money.max_money.units)
-  claim if succeeds { result.units == @cents() }
-
-  var total: Money = 0
-  for kind in Kind.all { total = money.add(total, @of_kind(kind)) }
-  total
-}
-
-// Takes all that it can of `wanted` from what's left of one kind, and returns how much that was.
-pub fn take_from(kind: Kind, wanted: Money, income: Income, edit taken: Income) -> Money {
-  proved require income.covers(taken)
-
-  part = min(wanted, income.of_kind(kind) - taken.of_kind(kind))
-  taken.add(kind, part)
-  part
-}
-
 pub fn Schedules.for_kind(self, kind: Kind) -> read Schedule {
   match kind {
     :wages | :other => @ordinary
@@ -98,16 +33,8 @@ pub fn Schedules.for_kind(self, kind: Kind) -> read Schedule {
   }
 }
 
-// The next three say again what `of_kind`, `for_kind` and Kind's order do. The claims use only
-// these, so that a slip in the code can't change what's claimed of it.
-pub spec fn cents_of_kind(income: Income, kind: Kind) -> Int {
-  if kind == :wages { return income.wages.units }
-  if kind == :other { return income.other.units }
-  if kind == :interest { return income.interest.units }
-  if kind == :dividends { return income.dividends.units }
-  income.gains.units
-}
-
+// The next two say again what `for_kind` and Kind's order do, so that a slip in the code can't
+// change what's claimed of it.
 spec fn schedule_for(schedules: Schedules, kind: Kind) -> [Bracket] {
   if kind == :interest and schedules.interest is some(own) { return own }
   if kind == :dividends and schedules.dividends is some(own) { return own }
@@ -127,40 +54,6 @@ spec fn cents_under(left: Stack, kind: Kind) -> Int {
   }
 }
 
-// Taking `losses` leaves no kind of income below zero.
-pub spec fn Income.covers(self, losses: Income) -> Bool {
-  losses.wages <= @wages
-    and losses.other <= @other
-    and losses.interest <= @interest
-    and losses.dividends <= @dividends
-    and losses.gains <= @gains
-}
-
-// The cents that are left of each kind.
-pub spec data Stack { wages: Int, other: Int, interest: Int, dividends: Int, gains: Int }
-
-pub spec fn Stack.cents(self) -> Int { @wages + @other + @interest + @dividends + @gains }
-
-pub spec fn Stack.of_kind(self, kind: Kind) -> Int {
-  match kind {
-    :wages => @wages
-    :other => @other
-    :interest => @interest
-    :dividends => @dividends
-    :gains => @gains
-  }
-}
-
-pub spec fn stack_left(income: Income, taken: Income) -> Stack {
-  Stack {
-    wages: income.wages.units - taken.wages.units,
-    other: income.other.units - taken.other.units,
-    interest: income.interest.units - taken.interest.units,
-    dividends: income.dividends.units - taken.dividends.units,
-    gains: income.gains.units - taken.gains.units,
-  }
-}
-
 // The layer shows its kind's `income` and `losses`. It's where the kind belongs once `relief` has
 // come off the bottom of what's `left`. Its slices cover it exactly, at the rates for that kind.
 pub spec fn is_placed(
@@ -173,8 +66,8 @@ pub spec fn is_placed(
 ) -> Bool {
   under = cents_under(left, layer.kind)
   schedule = schedule_for(schedules, layer.kind)
-  layer.income.units == cents_of_kind(income, layer.kind)
-    and layer.losses.units == cents_of_kind(losses, layer.kind)
+  layer.income.units == stack_of(income).of_kind(layer.kind)
+    and layer.losses.units == stack_of(losses).of_kind(layer.kind)
     and layer.from.units == max(under - relief, 0)
     and layer.to.units == max(under + left.of_kind(layer.kind) - relief, 0)
     and brackets.is_cut_only_at_edges(layer.slices, schedule)

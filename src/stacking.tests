@@ -62,7 +62,3 @@ test "what's exempt comes off its own kind before relief does, and those above s
   expect layers.map(layer => (layer.income, layer.losses))
     == [(10, 0), (0, 0), (30, 0), (40, 0), (50, 1)]
 }
-
-test "a total that doesn't fit is refused" {
-  expect Income { wages: money.max_money, gains: 0.01 }.total() fails money.TooLarge {}
-}

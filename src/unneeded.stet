@@ -1,12 +1,12 @@
 // Finds how much of what losses took from other kinds of income this year didn't need.
 
 import ./allowances
+import ./incomes { Income, Kind, Stack, stack_of }
 import ./inputs { Filing, Tables }
 import ./itemizing
 import ./losses
 import ./methods { Method }
 import ./money { Amount, Money }
-import ./stacking { Income, Kind, Stack }
 
 spec fn cents_not_exempt(tables: Tables, income: Stack, kind: Kind) -> Int {
   exempt = allowances.cents_left_against(tables.allowances.values(), kind, income.cents())
@@ -40,7 +40,7 @@ pub spec fn cents_taxable_keeping(
   after_own: Stack,
   kept: Int,
 ) -> Int {
-  cents_taxable(tables, filing, method, losses.lowered(after_own, kept))
+  cents_taxable(tables, filing, method, after_own.lowered(kept))
 }
 
 // The least of `others` that the losses could keep with nothing taxable, or else all of it.
@@ -75,12 +75,12 @@ pub proof fn keeping_less_is_no_less_taxable(
 ) {
   require 0 <= less <= more
 
-  spec whole = stacking.stack_left(after_own, Income {})
+  spec whole = stack_of(after_own)
   claim cents_taxable_keeping(tables, filing, method, whole, less)
     >= cents_taxable_keeping(tables, filing, method, whole, more)
 
-  spec higher = losses.lowered(whole, less).cents()
-  spec lower = losses.lowered(whole, more).cents()
+  spec higher = whole.lowered(less).cents()
+  spec lower = whole.lowered(more).cents()
   allowances.shrink_together(tables.allowances.values(), lower, higher)
   itemizing.floors_rise(filing.expenses, tables.itemized_deductions, lower, higher)
 }
@@ -96,7 +96,7 @@ pub spec fn can_try(tables: Tables, filing: Filing, income: Income) -> Bool {
 fn taxable_at(tables: Tables, filing: Filing, method: Method, income: Income) -> Money {
   claim if can_try(tables, filing, income) { succeeds }
   claim if succeeds {
-    result.units == cents_taxable(tables, filing, method, stacking.stack_left(income, Income {}))
+    result.units == cents_taxable(tables, filing, method, stack_of(income))
   }
 
   total = income.total()
@@ -134,7 +134,7 @@ pub fn most(
   after_own: Income,
   others: Money,
 ) -> Money {
-  spec whole = stacking.stack_left(after_own, Income {})
+  spec whole = stack_of(after_own)
   spec needed = cents_needed(tables, filing, method, whole, others.units)
   claim if can_try(tables, filing, after_own) { succeeds }
   claim if succeeds { result.units == others.units - needed }
