@@ -79,9 +79,9 @@ pub fn prepare(tables: Tables, filing: Filing, force: Method? = none) -> Workshe
   spec refundable = promises.cents_refundable(tables)
   total_income = filing.income.total()
   offset = losses.set_against(filing.income, tables.losses, filing.losses, filing.losses_carried_in)
-  income_after_losses = total_income - offset.taken.total()
+  income_after_losses = offset.income.after.total()
 
-  allowed = allowances.allow(tables.allowances, filing.income.less(offset.taken))
+  allowed = allowances.allow(tables.allowances, offset.income.after)
   total_allowances = money.sum(allowed.lines.map(line => line.allowed))
   general = allowances.general_total(allowed.lines)
   expenses = itemizing.itemize(filing.expenses, tables.itemized_deductions, income_after_losses)
@@ -91,19 +91,18 @@ pub fn prepare(tables: Tables, filing: Filing, force: Method? = none) -> Workshe
     max(tables.standard_deduction, total_expenses).units + general.units <= money.max_money.units
   }
 
-  standard = methods.assess(
-    filing.income, tables.brackets, tables.standard_deduction, general, offset.taken,
-    allowed.exempt,
-  )
-  itemized = methods.assess(
-    filing.income, tables.brackets, total_expenses, general, offset.taken, allowed.exempt,
-  )
+  standard_left =
+    incomes.less_from_bottom(allowed.left, money.add(tables.standard_deduction, general))
+  itemized_left = incomes.less_from_bottom(allowed.left, money.add(total_expenses, general))
+  standard =
+    methods.assess(offset.income, tables.standard_deduction, standard_left, tables.brackets)
+  itemized = methods.assess(offset.income, total_expenses, itemized_left, tables.brackets)
 
   others = offset.after_own.total() - income_after_losses
   spec after_own = losses.left_after_own(filing.income, tables.losses, filed)
   spec lowered = after_own.lowered(others.units)
   prove others.units == losses.cents_against_other(offset.lines)
-  prove lowered == incomes.stack_left(filing.income, offset.taken)
+  prove lowered == incomes.stack_of(offset.income.after)
   prove lowered.cents() == income_after_losses.units
   prove total_expenses.units
     == itemizing.cents_itemized(filing.expenses, tables.itemized_deductions, lowered.cents())

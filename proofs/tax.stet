@@ -57,7 +57,6 @@ pub proof fn no_cent_counts_twice(tables: Tables, filing: Filing, smaller: Filin
     prove again.tax == 0 and sheet.tax == 0
   } else {
     // Nothing was given back, so the losses take just what they did.
-    prove stacking.losses_in(again.standard.layers) == stacking.losses_in(sheet.standard.layers)
     prove again.income_after_losses == sheet.income_after_losses
     prove again.allowances == sheet.allowances
     prove again.standard.tax == sheet.standard.tax

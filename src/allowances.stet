@@ -23,8 +23,8 @@ pub data AllowanceLine {
 // What goes toward lowering the taxable income.
 pub fn AllowanceLine.applied(self) -> Money { @allowed - (@unused else 0) }
 
-// A line for each allowance, and what those with `against` took together from each kind of income.
-pub data Allowed { lines: List<AllowanceLine>, exempt: Income }
+// A line for each allowance, and the income that those with `against` leave.
+pub data Allowed { lines: List<AllowanceLine>, left: Income }
 
 pub spec fn cents_left(allowance: Allowance, income: Int) -> Int {
   rule = allowance.withdrawal else return allowance.amount.units
@@ -139,13 +139,11 @@ pub fn allow(allowances: Map<Text, Allowance>, income: Income) -> Allowed {
     is_used_in_order(result.lines, whole) and is_within_kinds(result.lines, whole)
   }
 
-  claim if succeeds {
-    income.covers(result.exempt)
-      and incomes.stack_left(income, result.exempt) == remaining(whole, result.lines)
-  }
+  claim if succeeds { stack_of(result.left) == remaining(whole, result.lines) }
 
   claim if succeeds {
-    cents_applied(result.lines) == cents_general(result.lines) + result.exempt.cents()
+    cents_applied(result.lines)
+      == cents_general(result.lines) + income.cents() - result.left.cents()
   }
 
   claim if succeeds {
@@ -157,27 +155,26 @@ pub fn allow(allowances: Map<Text, Allowance>, income: Income) -> Allowed {
   }
 
   total = income.total()
-  var lines = List<AllowanceLine>(), exempt = Income {}
+  var lines = List<AllowanceLine>(), left = income
   for name, allowance in allowances {
     invariant is_used_in_order(lines, whole)
-    invariant income.covers(exempt)
-      and incomes.stack_left(income, exempt) == remaining(whole, lines)
-    invariant cents_applied(lines) == cents_general(lines) + exempt.cents()
+    invariant stack_of(left) == remaining(whole, lines)
+    invariant cents_applied(lines) == cents_general(lines) + income.cents() - left.cents()
     invariant every kind: Kind {
-      cents_applied_to(lines, kind) == stack_of(exempt).of_kind(kind)
+      cents_applied_to(lines, kind) == whole.of_kind(kind) - stack_of(left).of_kind(kind)
     }
 
     allowed = allowance.left_at(total)
     var line = AllowanceLine { name, amount: allowance.amount, allowed, against: allowance.against }
     if allowance.against is some(kind) {
-      line.unused = allowed - incomes.take_from(kind, allowed, income, edit exempt)
+      line.unused = allowed - incomes.take_from(edit left, kind, allowed)
     }
 
     lines.push(line)
   }
 
   proof totals_follow_table(lines, allowances, income.cents())
-  Allowed { lines, exempt }
+  Allowed { lines, left }
 }
 
 // The total of the allowances that belong to no one kind of income.

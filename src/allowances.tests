@@ -43,6 +43,6 @@ test "allowances for one kind take it in the table's order, and take no other" {
   )
 
   expect allowed.lines.map(line => line.unused) == [0, none, 79.99, 0, 1]
-  expect allowed.exempt == Income { interest: 7, gains: 50.01 }
+  expect allowed.left == Income { wages: 1_000, interest: 2 }
   expect general_total(allowed.lines) == 500
 }

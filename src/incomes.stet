@@ -13,6 +13,9 @@ pub data Income {
   gains: Money = 0,
 }
 
+// The year's income before losses, and what they left of it.
+pub data Netted { before: Income, after: Income }
+
 pub fn Income.of_kind(self, kind: Kind) -> Money {
   match kind {
     :wages => @wages
@@ -33,19 +36,6 @@ pub fn Income.add(edit self, kind: Kind, amount: Money) {
   }
 }
 
-// What's left of each kind.
-pub fn Income.less(self, taken: Income) -> Income {
-  proved require @covers(taken)
-
-  Income {
-    wages: @wages - taken.wages,
-    other: @other - taken.other,
-    interest: @interest - taken.interest,
-    dividends: @dividends - taken.dividends,
-    gains: @gains - taken.gains,
-  }
-}
-
 pub spec fn Income.cents(self) -> Int {
   @wages.units + @other.units + @interest.units + @dividends.units + @gains.units
 }
@@ -59,13 +49,38 @@ pub fn Income.total(self) -> Money fails money.TooLarge {
   total
 }
 
-// Takes all that it can of `wanted` from what's left of one kind, and returns how much that was.
-pub fn take_from(kind: Kind, wanted: Money, income: Income, edit taken: Income) -> Money {
-  proved require income.covers(taken)
+// Takes all that it can of `wanted` from one kind, and returns how much that was.
+pub fn take_from(edit income: Income, kind: Kind, wanted: Money) -> Money {
+  part = min(wanted, income.of_kind(kind))
+  match kind {
+    :wages => income.wages -= part
+    :other => income.other -= part
+    :interest => income.interest -= part
+    :dividends => income.dividends -= part
+    :gains => income.gains -= part
+  }
 
-  part = min(wanted, income.of_kind(kind) - taken.of_kind(kind))
-  taken.add(kind, part)
   part
+}
+
+// Takes all that it can of `wanted` from the bottom of the stack up, and returns how much that was.
+pub fn take_from_bottom(edit income: Income, wanted: Money) -> Money {
+  claim result.units == min(wanted.units, (old income).cents())
+  claim (old income).covers(income) and income.cents() == (old income).cents() - result.units
+  claim stack_of(income) == stack_of(old income).lowered(result.units)
+
+  var rest = wanted
+  for kind in Kind.all { rest -= take_from(edit income, kind, rest) }
+  wanted - rest
+}
+
+// What's left of each kind once `amount` has come off the bottom.
+pub fn less_from_bottom(take income: Income, amount: Money) -> Income {
+  claim stack_of(result) == stack_of(old income).lowered(amount.units)
+  claim result.cents() == max((old income).cents() - amount.units, 0)
+
+  _ = take_from_bottom(edit income, amount)
+  income
 }
 
 // No kind of `part` is more than this income has of that kind.
@@ -90,16 +105,6 @@ pub spec fn Stack.of_kind(self, kind: Kind) -> Int {
     :interest => @interest
     :dividends => @dividends
     :gains => @gains
-  }
-}
-
-pub spec fn stack_left(income: Income, taken: Income) -> Stack {
-  Stack {
-    wages: income.wages.units - taken.wages.units,
-    other: income.other.units - taken.other.units,
-    interest: income.interest.units - taken.interest.units,
-    dividends: income.dividends.units - taken.dividends.units,
-    gains: income.gains.units - taken.gains.units,
   }
 }
 

@@ -1,6 +1,6 @@
 // Sets losses against income, first their own kind and then the others, and carries the rest.
 
-import ./incomes { Income, Kind, Stack, stack_of, stack_left, take_from }
+import ./incomes { Income, Kind, Netted, Stack, stack_of }
 import ./money { Money }
 import ./names
 
@@ -22,9 +22,9 @@ pub data LossLine {
   carried: Money,
 }
 
-// A line for each loss, and what they took together from each kind of income. `after_own` is what
-// was left once each had taken from its own kind, and before any took from the others.
-pub data Offset { lines: List<LossLine>, taken: Income, after_own: Income }
+// A line for each loss, and the income that they leave. `after_own` is what was left once each had
+// taken from its own kind, and before any took from the others.
+pub data Offset { lines: List<LossLine>, income: Netted, after_own: Income }
 
 // This is refused, since skipping a misspelled name would silently lose the loss.
 pub data UnknownLoss { name: Text }
@@ -101,17 +101,6 @@ pub spec fn left_after_own(income: Income, losses: [Loss], filed: Filed) -> Stac
   }
 }
 
-// Each kind gave up what its own losses wanted, and then `others` came off the bottom of the rest.
-pub spec fn is_taken(
-  taken: Income,
-  income: Income,
-  losses: [Loss],
-  filed: Filed,
-  others: Int,
-) -> Bool {
-  stack_left(income, taken) == left_after_own(income, losses, filed).lowered(others)
-}
-
 // Each loss gets what those after it leave of the total, up to what it took from other kinds.
 pub spec fn is_given_back(lines: [LossLine], total: Int) -> Bool {
   every at, line in lines {
@@ -149,27 +138,6 @@ fn check_listed(losses: [Loss], amounts: Map<Text, Money>) {
   }
 }
 
-fn take_from_bottom(wanted: Money, income: Income, edit taken: Income) -> Money {
-  proved require income.covers(taken)
-
-  claim result.units == min(wanted.units, income.cents() - (old taken).cents())
-  claim income.covers(taken) and taken.cents() == (old taken).cents() + result.units
-  claim stack_left(income, taken) == stack_left(income, old taken).lowered(result.units)
-
-  var rest = wanted
-  for kind in Kind.all { rest -= take_from(kind, rest, income, edit taken) }
-  wanted - rest
-}
-
-// What's left of each kind once `amount` has come off the bottom.
-pub fn less_from_bottom(income: Income, amount: Money) -> Income {
-  claim stack_of(result) == stack_of(income).lowered(amount.units)
-
-  var taken = Income {}
-  _ = take_from_bottom(amount, income, edit taken)
-  income.less(taken)
-}
-
 // Nothing is given back yet, since that depends on the deduction method.
 pub fn set_against(
   income: Income,
@@ -187,14 +155,19 @@ pub fn set_against(
     is_set_against_other(result.lines, losses, income.cents() - cents_against_own(result.lines))
   }
 
+  // Each kind gave up what its own losses wanted, and then the rest came off the bottom.
   claim if succeeds {
-    is_taken(result.taken, income, losses, filed, cents_against_other(result.lines))
+    stack_of(result.after_own) == left_after_own(income, losses, filed)
+      and stack_of(result.income.after)
+        == stack_of(result.after_own).lowered(cents_against_other(result.lines))
   }
 
   claim if succeeds {
-    income.covers(result.taken)
-      and result.taken.cents()
-        == cents_against_own(result.lines) + cents_against_other(result.lines)
+    result.income.before == income
+      and income.covers(result.income.after)
+      and result.after_own.cents() == income.cents() - cents_against_own(result.lines)
+      and result.income.after.cents()
+        == result.after_own.cents() - cents_against_other(result.lines)
   }
 
   claim if succeeds {
@@ -203,26 +176,23 @@ pub fn set_against(
 
   claim if succeeds {
     cents_carried(result.lines)
-      == losses.sum(loss => cents_available(loss, filed)) - result.taken.cents()
-  }
-
-  claim if succeeds {
-    stack_of(result.after_own) == left_after_own(income, losses, filed)
-      and result.after_own.cents() == income.cents() - cents_against_own(result.lines)
+      == losses.sum(loss => cents_available(loss, filed))
+        - income.cents()
+        + result.income.after.cents()
   }
 
   check_listed(losses, this_year)
   check_listed(losses, carried_in)
 
-  var lines = List<LossLine>(), taken = Income {}
+  var lines = List<LossLine>(), left = income
   for at, loss in losses {
     invariant is_set_against_own(lines, income, losses[..at], filed)
-    invariant is_taken(taken, income, losses[..at], filed, 0)
-    invariant taken.cents() == cents_against_own(lines)
+    invariant stack_of(left) == left_after_own(income, losses[..at], filed)
+    invariant left.cents() == income.cents() - cents_against_own(lines)
     invariant every line in lines { is_accounted_for(line) and line.against_other == 0 }
 
     available = money.add(this_year.get(loss.name) else 0, carried_in.get(loss.name) else 0)
-    against_own = take_from(loss.against, available, income, edit taken)
+    against_own = incomes.take_from(edit left, loss.against, available)
     lines.push(LossLine {
       name: loss.name,
       available,
@@ -233,7 +203,7 @@ pub fn set_against(
     })
   }
 
-  after_own = income.less(taken)
+  after_own = left
 
   // A loss that has anything left has emptied its own kind, so all that it finds is of other kinds.
   spec own = cents_against_own(lines)
@@ -241,19 +211,19 @@ pub fn set_against(
     // The lines before `at` have had their second round, and the rest have had only their first.
     invariant is_set_against_own(lines, income, losses, filed) and cents_against_own(lines) == own
     invariant is_set_against_other(lines[..at], losses[..at], income.cents() - own)
-    invariant is_taken(taken, income, losses, filed, cents_against_other(lines[..at]))
-    invariant taken.cents() == own + cents_against_other(lines[..at])
+    invariant stack_of(left) == stack_of(after_own).lowered(cents_against_other(lines[..at]))
+    invariant left.cents() == income.cents() - own - cents_against_other(lines[..at])
     invariant every each in lines { is_accounted_for(each) and each.given_back == 0 }
-    invariant cents_carried(lines) + taken.cents()
+    invariant cents_carried(lines) + income.cents() - left.cents()
       == losses.sum(loss => cents_available(loss, filed))
     invariant every i in at..lines.size { lines[i].against_other == 0 }
 
     wanted = if losses[at].limit is some(limit) { min(line.carried, limit) } else { line.carried }
-    line.against_other = take_from_bottom(wanted, income, edit taken)
+    line.against_other = incomes.take_from_bottom(edit left, wanted)
     line.carried -= line.against_other
   }
 
-  Offset { lines, taken, after_own }
+  Offset { lines, income: Netted { before: income, after: left }, after_own }
 }
 
 pub spec fn differ_only_in_giving_back(a: [LossLine], b: [LossLine]) -> Bool {

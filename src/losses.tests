@@ -15,7 +15,7 @@ test "losses of one kind take from it in the table's order, whatever the filing'
   filed = amounts([("rental", 50), ("business", 70)])
   offset = set_against(Income { other: 100, wages: 500 }, losses, filed, Map())
   expect parts(offset.lines) == [(0, 0, 0), (70, 0, 0), (30, 0, 20)]
-  expect offset.taken == Income { other: 100 }
+  expect offset.income.after == Income { wages: 500 }
 }
 
 test "every loss has its own kind before any takes from the others" {
@@ -26,12 +26,12 @@ test "every loss has its own kind before any takes from the others" {
 
 test "the rest takes from the bottom of the stack up, until there's no income left" {
   income = Income { wages: 10, other: 20, interest: 30, dividends: 40, gains: 50 }
-  expect set_against(income, losses, amounts([("business", 60.01)]), Map()).taken
-    == Income { wages: 10, other: 20, interest: 30, dividends: 0.01 }
+  expect set_against(income, losses, amounts([("business", 60.01)]), Map()).income.after
+    == Income { dividends: 39.99, gains: 50 }
 
   offset = set_against(income, losses, amounts([("business", 999), ("shares", 999)]), Map())
   expect parts(offset.lines) == [(50, 30, 919), (20, 50, 929), (0, 0, 0)]
-  expect offset.taken == income
+  expect offset.income == Netted { before: income, after: Income {} }
 }
 
 test "this year's loss and what's carried in share one limit" {

@@ -1,6 +1,6 @@
 // Works out the tax under a deduction method, and chooses between the two methods.
 
-import ./incomes { Income, Stack }
+import ./incomes { Income, Netted, Stack, stack_of }
 import ./money { Money }
 import ./stacking { Layer, Schedules }
 
@@ -9,56 +9,43 @@ pub type Method = standard | itemized
 // The tax before credits, if this deduction is taken.
 pub data Assessment { deduction: Money, taxable: Money, layers: List<Layer>, tax: Money }
 
-// Every kind of income has its layer, every taxable cent is in exactly one slice, and the tax is
-// the sum of the slices' taxes. The deduction and `allowances` come off the bottom of what's
-// `left`.
-pub spec fn is_assessed(
-  assessment: Assessment,
-  income: Income,
-  losses: Income,
-  left: Stack,
-  schedules: Schedules,
-  allowances: Int,
-) -> Bool {
-  relief = assessment.deduction.units + allowances
-  taxable = assessment.taxable.units
-  taxable == max(left.cents() - relief, 0)
+// Every kind of income has its layer, every cent of `taxable` is in exactly one slice, and the tax
+// is the sum of the slices' taxes.
+pub spec fn is_assessed(assessment: Assessment, taxable: Stack, schedules: Schedules) -> Bool {
+  assessment.taxable.units == taxable.cents()
     and assessment.tax.units == stacking.cents_of_tax(assessment.layers)
     and stacking.has_every_kind(assessment.layers)
-    and (every layer in assessment.layers {
-      stacking.is_placed(layer, income, losses, left, schedules, relief)
-    })
+    and (every layer in assessment.layers { stacking.is_placed(layer, taxable, schedules) })
     and every cent: Int {
-      stacking.slices_holding(assessment.layers, cent) == if 0 <= cent < taxable { 1 } else { 0 }
+      stacking.slices_holding(assessment.layers, cent)
+        == if 0 <= cent < taxable.cents() { 1 } else { 0 }
     }
 }
 
-// `losses` is what they took from each kind of income, and `exempt` is what that kind's own
-// allowances then took. `allowances` is the total of those that belong to no kind.
+// `taxable` is what's left of `income` after `deduction` and the allowances.
 pub fn assess(
-  income: Income,
-  schedules: Schedules,
+  income: Netted,
   deduction: Money,
-  allowances: Money,
-  losses: Income = Income {},
-  exempt: Income = Income {},
+  taxable: Income,
+  schedules: Schedules,
 ) -> Assessment {
-  proved require income.covers(losses) and income.less(losses).covers(exempt)
+  proved require income.before.covers(income.after)
 
-  spec left = incomes.stack_left(income.less(losses), exempt)
-  claim fails == (max(income.cents(), deduction.units + allowances.units) > money.max_money.units)
+  claim fails == (taxable.cents() > money.max_money.units)
   claim if succeeds {
     result.deduction == deduction
-      and is_assessed(result, income, losses, left, schedules, allowances.units)
+      and is_assessed(result, stack_of(taxable), schedules)
+      and result.tax <= result.taxable
   }
 
-  claim if succeeds { result.tax <= result.taxable }
-  claim if succeeds { stacking.losses_in(result.layers) == losses }
+  claim if succeeds {
+    stacking.shows_losses(result.layers, stack_of(income.before), stack_of(income.after))
+      and stacking.cents_of_losses(result.layers) == income.before.cents() - income.after.cents()
+  }
 
-  relief = money.add(deduction, allowances)
-  taxable = money.excess(income.total() - losses.total() - exempt.total(), relief)
-  layers = stacking.stack(income, schedules, relief, losses, exempt)
-  Assessment { deduction, taxable, tax: stacking.tax_on(layers), layers }
+  total = taxable.total()
+  layers = stacking.stack(income, taxable, schedules)
+  Assessment { deduction, taxable: total, tax: stacking.tax_on(layers), layers }
 }
 
 // This compares taxes and not deductions. A larger deduction slides investment income down, and the
@@ -68,8 +55,8 @@ pub fn choose(
   standard_tax: Money,
   itemized_tax: Money,
   forced: Method?,
-  standard_given_back: Money = 0,
-  itemized_given_back: Money = 0,
+  standard_given_back: Money,
+  itemized_given_back: Money,
 ) -> Method {
   is_itemized_better = itemized_tax < standard_tax
     or (itemized_tax == standard_tax and itemized_given_back > standard_given_back)

@@ -1,30 +1,23 @@
 import ./brackets { Bracket }
 
-test "the deduction and the allowances both come off the income" {
+// An income of 1,000 at 10%, less a deduction of 200 and allowances of 50.
+test "only what's left after losses, exemptions and deductions is taxed" {
+  (gains_after_losses, taxable_gains, total, tax) = each(
+    (Money(100), Money(100), Money(750), Money(75)),
+    (Money(30), Money(30), Money(680), Money(68)),
+    (Money(30), Money(10), Money(660), Money(66)),
+  )
   schedules = Schedules { ordinary: [Bracket { from: 0, percent: 10 }] }
-  assessment = assess(Income { wages: 900, gains: 100 }, schedules, deduction: 200, allowances: 50)
-  expect (assessment.deduction, assessment.taxable, assessment.tax) == (200, 750, 75)
-
-  expect assess(Income { wages: 100 }, schedules, deduction: 200, allowances: 50).taxable == 0
-}
-
-test "only the income that losses leave is taxable" {
-  schedules = Schedules { ordinary: [Bracket { from: 0, percent: 10 }] }
-  assessment = assess(Income { wages: 900, gains: 100 }, schedules, 200, 50, Income { gains: 70 })
-  expect (assessment.taxable, assessment.tax) == (680, 68)
-}
-
-test "what's exempt isn't taxable either" {
-  schedules = Schedules { ordinary: [Bracket { from: 0, percent: 10 }] }
-  income = Income { wages: 900, gains: 100 }
-  assessment = assess(income, schedules, 200, 50, Income { gains: 70 }, Income { gains: 20 })
-  expect (assessment.taxable, assessment.tax) == (660, 66)
+  before = Income { wages: 900, gains: 100 }
+  income = Netted { before, after: Income { ..before, gains: gains_after_losses } }
+  assessment = assess(income, 200, Income { wages: 650, gains: taxable_gains }, schedules)
+  expect (assessment.deduction, assessment.taxable, assessment.tax) == (200, total, tax)
 }
 
 test "the lower tax wins, and a tie goes to the standard deduction" {
-  expect choose(standard_tax: 10, itemized_tax: 9.99, forced: none) == :itemized
-  expect choose(standard_tax: 10, itemized_tax: 10, forced: none) == :standard
-  expect choose(standard_tax: 10, itemized_tax: 10.01, forced: none) == :standard
+  expect choose(10, 9.99, none, 0, 0) == :itemized
+  expect choose(10, 10, none, 0, 0) == :standard
+  expect choose(10, 10.01, none, 0, 0) == :standard
 }
 
 test "giving more back to the losses breaks a tie, and only a tie" {
@@ -35,6 +28,6 @@ test "giving more back to the losses breaks a tie, and only a tie" {
 }
 
 test "a forced method wins whatever it costs" {
-  expect choose(standard_tax: 10, itemized_tax: each(0, 10, 99), forced: :standard) == :standard
-  expect choose(standard_tax: 10, itemized_tax: each(0, 10, 99), forced: :itemized) == :itemized
+  expect choose(10, each(0, 10, 99), :standard, 0, 0) == :standard
+  expect choose(10, each(0, 10, 99), :itemized, 0, 0) == :itemized
 }

@@ -2,7 +2,7 @@
 
 import ./allowances
 import ./credits
-import ./incomes
+import ./incomes { Stack, stack_of }
 import ./inputs { Filing, Tables }
 import ./itemizing
 import ./losses
@@ -36,6 +36,12 @@ pub spec fn amounts_fit(tables: Tables, filing: Filing) -> Bool {
   cents <= 9_223_372_036_854_775_807
 }
 
+// Each kind gave up what its own losses wanted, and then the rest came off the bottom.
+spec fn after_losses(sheet: Worksheet, tables: Tables, filing: Filing) -> Stack {
+  after_own = losses.left_after_own(filing.income, tables.losses, filed_losses(filing))
+  after_own.lowered(losses.cents_against_other(sheet.losses))
+}
+
 spec fn cents_taken_by_losses(sheet: Worksheet) -> Int {
   losses.cents_against_own(sheet.losses) + losses.cents_against_other(sheet.losses)
 }
@@ -43,36 +49,32 @@ spec fn cents_taken_by_losses(sheet: Worksheet) -> Int {
 pub spec fn sets_losses_against_income(sheet: Worksheet, tables: Tables, filing: Filing) -> Bool {
   income = filing.income.cents()
   filed = filed_losses(filing)
-  taken = stacking.losses_in(sheet.standard.layers)
+  left = after_losses(sheet, tables, filing)
 
   // Every loss takes from its own kind, and then each takes from the bottom of what's left.
   pool = income - losses.cents_against_own(sheet.losses)
   follows_the_rule = losses.is_set_against_own(sheet.losses, filing.income, tables.losses, filed)
     and losses.is_set_against_other(sheet.losses, tables.losses, pool)
-    and losses.is_taken(
-      taken,
-      filing.income,
-      tables.losses,
-      filed,
-      losses.cents_against_other(sheet.losses),
-    )
+    and stacking.shows_losses(sheet.standard.layers, stack_of(filing.income), left)
+    and stacking.shows_losses(sheet.itemized.layers, stack_of(filing.income), left)
 
   // Income falls by just what the losses gave up.
   adds_up = sheet.total_income.units == income
     and sheet.income_after_losses.units == income - cents_taken_by_losses(sheet)
-    and taken.cents() == cents_taken_by_losses(sheet)
+    and stacking.cents_of_losses(sheet.standard.layers) == cents_taken_by_losses(sheet)
 
   // No loss takes a kind of income below zero, or goes past its limit.
-  is_within_bounds = filing.income.covers(taken) and every at, line in sheet.losses {
-    if tables.losses.get(at)?.limit is some(limit) { line.against_other <= limit }
-  }
+  is_within_bounds = (every layer in sheet.standard.layers { layer.losses <= layer.income })
+    and every at, line in sheet.losses {
+      if tables.losses.get(at)?.limit is some(limit) { line.against_other <= limit }
+    }
 
   follows_the_rule and adds_up and is_within_bounds
 }
 
 pub spec fn deducts_what_is_allowed(sheet: Worksheet, tables: Tables, filing: Filing) -> Bool {
   income = sheet.income_after_losses.units
-  by_kind = incomes.stack_left(filing.income, stacking.losses_in(sheet.standard.layers))
+  by_kind = after_losses(sheet, tables, filing)
 
   // Each line has what the tables allow at the income after losses.
   follows_the_tables = allowances.is_allowed(sheet.allowances, tables.allowances, income)
@@ -97,13 +99,15 @@ pub spec fn deducts_what_is_allowed(sheet: Worksheet, tables: Tables, filing: Fi
   follows_the_tables and adds_up and keeps_to_kinds and leaves_taxable
 }
 
-// Under each method, every taxable cent is in one bracket, at its kind's place in the stack.
+// Under each method, every taxable cent is in one bracket, at its kind's place in the stack. The
+// deduction and the allowances with no kind have come off the bottom.
 pub spec fn taxes_every_cent_once(sheet: Worksheet, tables: Tables, filing: Filing) -> Bool {
-  taken = stacking.losses_in(sheet.standard.layers)
-  left = allowances.remaining(incomes.stack_left(filing.income, taken), sheet.allowances)
-  relief = allowances.cents_general(sheet.allowances)
-  methods.is_assessed(sheet.standard, filing.income, taken, left, tables.brackets, relief)
-    and methods.is_assessed(sheet.itemized, filing.income, taken, left, tables.brackets, relief)
+  left = allowances.remaining(after_losses(sheet, tables, filing), sheet.allowances)
+  general = allowances.cents_general(sheet.allowances)
+  standard = left.lowered(sheet.standard.deduction.units + general)
+  itemized = left.lowered(sheet.itemized.deduction.units + general)
+  methods.is_assessed(sheet.standard, standard, tables.brackets)
+    and methods.is_assessed(sheet.itemized, itemized, tables.brackets)
 }
 
 // The most that the losses could have left untaken from other kinds, with nothing taxable.
@@ -145,8 +149,7 @@ pub spec fn carries_unneeded_losses(sheet: Worksheet, tables: Tables, filing: Fi
     and losses.is_carried(sheet.settlement.loss_carry_forward, sheet.losses)
 
   // What's needed is judged by the same sum that gives the worksheet's taxable amounts.
-  after_own = losses.left_after_own(filing.income, tables.losses, filed)
-  left = after_own.lowered(losses.cents_against_other(sheet.losses))
+  left = after_losses(sheet, tables, filing)
   is_judged_alike = sheet.standard.taxable.units
       == unneeded.cents_taxable(tables, filing, :standard, left)
     and sheet.itemized.taxable.units == unneeded.cents_taxable(tables, filing, :itemized, left)

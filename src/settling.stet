@@ -45,12 +45,7 @@ pub spec fn is_carried(carried: Map<Text, Money>, lines: [CreditLine]) -> Bool {
     }
 }
 
-pub fn settle(
-  lines: [CreditLine],
-  tax: Money,
-  paid: Money,
-  loss_lines: [LossLine] = [],
-) -> Settlement {
+pub fn settle(lines: [CreditLine], tax: Money, paid: Money, loss_lines: [LossLine]) -> Settlement {
   proved require credits.cents_used(lines) <= tax.units
   proved require every j in 0..lines.size {
     every i in 0..j { lines[i].name != lines[j].name }

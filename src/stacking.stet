@@ -2,7 +2,7 @@
 // below it ended.
 
 import ./brackets { Bracket, Schedule, Slice }
-import ./incomes { Income, Kind, Stack, stack_of, stack_left }
+import ./incomes { Income, Kind, Netted, Stack, stack_of }
 import ./money { Money }
 
 // A kind of investment income that has no schedule of its own uses the ordinary one.
@@ -43,33 +43,32 @@ spec fn schedule_for(schedules: Schedules, kind: Kind) -> [Bracket] {
 }
 
 // The cents of income that are stacked under a kind.
-spec fn cents_under(left: Stack, kind: Kind) -> Int {
-  earned = left.wages + left.other
+spec fn cents_under(taxable: Stack, kind: Kind) -> Int {
+  earned = taxable.wages + taxable.other
   match kind {
     :wages => 0
-    :other => left.wages
+    :other => taxable.wages
     :interest => earned
-    :dividends => earned + left.interest
-    :gains => earned + left.interest + left.dividends
+    :dividends => earned + taxable.interest
+    :gains => earned + taxable.interest + taxable.dividends
   }
 }
 
-// The layer shows its kind's `income` and `losses`. It's where the kind belongs once `relief` has
-// come off the bottom of what's `left`. Its slices cover it exactly, at the rates for that kind.
-pub spec fn is_placed(
-  layer: Layer,
-  income: Income,
-  losses: Income,
-  left: Stack,
-  schedules: Schedules,
-  relief: Int,
-) -> Bool {
-  under = cents_under(left, layer.kind)
+// Each layer shows its kind's income, and what losses took from it.
+pub spec fn shows_losses(layers: [Layer], before: Stack, after: Stack) -> Bool {
+  every layer in layers {
+    layer.income.units == before.of_kind(layer.kind)
+      and layer.losses.units == before.of_kind(layer.kind) - after.of_kind(layer.kind)
+  }
+}
+
+// The layer is where its kind belongs in `taxable`. Its slices cover it exactly, at the rates for
+// that kind.
+pub spec fn is_placed(layer: Layer, taxable: Stack, schedules: Schedules) -> Bool {
+  under = cents_under(taxable, layer.kind)
   schedule = schedule_for(schedules, layer.kind)
-  layer.income.units == stack_of(income).of_kind(layer.kind)
-    and layer.losses.units == stack_of(losses).of_kind(layer.kind)
-    and layer.from.units == max(under - relief, 0)
-    and layer.to.units == max(under + left.of_kind(layer.kind) - relief, 0)
+  layer.from.units == under
+    and layer.to.units == under + taxable.of_kind(layer.kind)
     and brackets.is_cut_only_at_edges(layer.slices, schedule)
     and every slice in layer.slices {
       layer.from <= slice.from and slice.to <= layer.to and brackets.is_taxed_by(slice, schedule)
@@ -81,17 +80,7 @@ pub spec fn has_every_kind(layers: [Layer]) -> Bool {
   layers.map(layer => layer.kind) == [Kind.wages, :other, :interest, :dividends, :gains]
 }
 
-// What the layers say that losses took from each kind.
-pub spec fn losses_in(layers: [Layer]) -> Income {
-  [wages, other, interest, dividends, gains] = layers else return Income {}
-  Income {
-    wages: wages.losses,
-    other: other.losses,
-    interest: interest.losses,
-    dividends: dividends.losses,
-    gains: gains.losses,
-  }
-}
+pub spec fn cents_of_losses(layers: [Layer]) -> Int { layers.sum(layer => layer.losses.units) }
 
 pub spec fn slices_holding(layers: [Layer], cent: Int) -> Int {
   layers.sum(layer => brackets.slices_holding(layer.slices, cent))
@@ -101,43 +90,29 @@ pub spec fn cents_of_tax(layers: [Layer]) -> Int {
   layers.sum(layer => layer.slices.sum(slice => slice.tax.units))
 }
 
-// Returns a layer for every kind, from the bottom up. `losses` is what they took from each kind,
-// and `exempt` is what that kind's own allowances then took. `relief` comes off the bottom of the
-// rest.
-pub fn stack(
-  income: Income,
-  schedules: Schedules,
-  relief: Money,
-  losses: Income = Income {},
-  exempt: Income = Income {},
-) -> List<Layer> {
-  proved require income.cents() <= money.max_money.units and income.covers(losses)
-  proved require income.less(losses).covers(exempt)
+// Returns a layer for every kind, from the bottom up. `taxable` sets its place and its tax, and
+// `income` is only shown.
+pub fn stack(income: Netted, taxable: Income, schedules: Schedules) -> List<Layer> {
+  proved require income.before.covers(income.after) and taxable.cents() <= money.max_money.units
 
-  spec rest = stack_left(income.less(losses), exempt)
-  spec taxable = max(rest.cents() - relief.units, 0)
   claim has_every_kind(result)
-  claim losses_in(result) == losses
-  claim every layer in result {
-    is_placed(layer, income, losses, rest, schedules, relief.units)
-  }
-
+  claim shows_losses(result, stack_of(income.before), stack_of(income.after))
+  claim cents_of_losses(result) == income.before.cents() - income.after.cents()
+  claim every layer in result { is_placed(layer, stack_of(taxable), schedules) }
   claim every cent: Int {
-    slices_holding(result, cent) == if 0 <= cent < taxable { 1 } else { 0 }
+    slices_holding(result, cent) == if 0 <= cent < taxable.cents() { 1 } else { 0 }
   }
 
-  claim 0 <= cents_of_tax(result) <= taxable
+  claim 0 <= cents_of_tax(result) <= taxable.cents()
 
-  var layers = List<Layer>(), under: Money = 0
+  var layers = List<Layer>(), from: Money = 0
   for kind in Kind.all {
-    amount = income.of_kind(kind)
-    lost = losses.of_kind(kind)
-    left = amount - lost - exempt.of_kind(kind)
-    from = money.excess(under, relief)
-    to = money.excess(under + left, relief)
+    amount = income.before.of_kind(kind)
+    losses = amount - income.after.of_kind(kind)
+    to = from + taxable.of_kind(kind)
     slices = brackets.split(schedules.for_kind(kind), from, to)
-    layers.push(Layer { kind, income: amount, losses: lost, from, to, slices })
-    under += left
+    layers.push(Layer { kind, income: amount, losses, from, to, slices })
+    from = to
   }
 
   layers

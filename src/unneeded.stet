@@ -101,12 +101,10 @@ fn taxable_at(tables: Tables, filing: Filing, method: Method, income: Income) ->
 
   total = income.total()
   allowed = allowances.allow(tables.allowances, income)
-  var rest = total - allowed.exempt.total()
+  var rest = allowed.left.total()
   for at, line in allowed.lines {
-    invariant rest.units == max(
-      total.units - allowed.exempt.cents() - allowances.cents_general(allowed.lines[..at]),
-      0,
-    )
+    invariant rest.units
+      == max(allowed.left.cents() - allowances.cents_general(allowed.lines[..at]), 0)
 
     if line.against is none { rest = money.excess(rest, line.allowed) }
   }
@@ -145,14 +143,16 @@ pub fn most(
   // Most returns have no such loss, or have something taxable, and need no search.
   if others == 0 { return 0 }
   proof keeping_less_is_no_less_taxable(tables, filing, method, after_own, needed, others.units)
-  if taxable_at(tables, filing, method, losses.less_from_bottom(after_own, others)) > 0 { return 0 }
+  if taxable_at(tables, filing, method, incomes.less_from_bottom(after_own, others)) > 0 {
+    return 0
+  }
 
   var low = 0, high = others.units
   while low < high {
     invariant 0 <= low <= others.units - needed <= high <= others.units
 
     middle = high - (high - low) / 2
-    income = losses.less_from_bottom(after_own, others - Amount.units(middle))
+    income = incomes.less_from_bottom(after_own, others - Amount.units(middle))
     proof if needed <= others.units - middle {
       keeping_less_is_no_less_taxable(
         tables,
