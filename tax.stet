@@ -5,6 +5,7 @@ pub module
 import ./src/allowances
 import ./src/brackets
 import ./src/credits
+import ./src/deducting
 import ./src/incomes
 import ./src/inputs
 import ./src/itemizing
@@ -38,7 +39,7 @@ pub type Withdrawal = allowances.Withdrawal
 pub type Credit = credits.Credit
 pub type Credits = credits.Credits
 pub type CreditKind = credits.Kind
-pub type Method = methods.Method
+pub type Method = deducting.Method
 
 // A worksheet and its parts.
 pub type Worksheet = worksheet.Worksheet
@@ -82,39 +83,18 @@ pub fn prepare(tables: Tables, filing: Filing, force: Method? = none) -> Workshe
   income_after_losses = offset.income.after.total()
 
   allowed = allowances.allow(tables.allowances, offset.income.after)
-  total_allowances = money.sum(allowed.lines.map(line => line.allowed))
-  general = allowances.general_total(allowed.lines)
-  expenses = itemizing.itemize(filing.expenses, tables.itemized_deductions, income_after_losses)
-  total_expenses = money.sum(expenses.map(line => line.allowed))
+  itemized_deducted = deducting.deduct(tables, filing, :itemized, offset.income.after, allowed)
+  standard_deducted = deducting.deduct(tables, filing, :standard, offset.income.after, allowed)
+  standard = methods.assess(offset.income, standard_deducted, tables.brackets)
+  itemized = methods.assess(offset.income, itemized_deducted, tables.brackets)
 
-  prove if promises.amounts_fit(tables, filing) {
-    max(tables.standard_deduction, total_expenses).units + general.units <= money.max_money.units
-  }
-
-  standard_left =
-    incomes.less_from_bottom(allowed.left, money.add(tables.standard_deduction, general))
-  itemized_left = incomes.less_from_bottom(allowed.left, money.add(total_expenses, general))
-  standard =
-    methods.assess(offset.income, tables.standard_deduction, standard_left, tables.brackets)
-  itemized = methods.assess(offset.income, total_expenses, itemized_left, tables.brackets)
-
-  others = offset.after_own.total() - income_after_losses
+  against_other = offset.after_own.total() - income_after_losses
   spec after_own = losses.left_after_own(filing.income, tables.losses, filed)
-  spec lowered = after_own.lowered(others.units)
-  prove others.units == losses.cents_against_other(offset.lines)
-  prove lowered == incomes.stack_of(offset.income.after)
-  prove lowered.cents() == income_after_losses.units
-  prove total_expenses.units
-    == itemizing.cents_itemized(filing.expenses, tables.itemized_deductions, lowered.cents())
-  prove standard.taxable.units == unneeded.cents_taxable(tables, filing, :standard, lowered)
-  prove itemized.taxable.units == unneeded.cents_taxable(tables, filing, :itemized, lowered)
-  prove if promises.amounts_fit(tables, filing) {
-    unneeded.can_try(tables, filing, offset.after_own)
-  }
-
-  standard_given_back = unneeded.most(tables, filing, :standard, offset.after_own, others)
-  itemized_given_back = unneeded.most(tables, filing, :itemized, offset.after_own, others)
-  prove standard_given_back <= others and itemized_given_back <= others
+  standard_given_back =
+    unneeded.amount_to_give_back(tables, filing, :standard, offset.after_own, against_other)
+  itemized_given_back =
+    unneeded.amount_to_give_back(tables, filing, :itemized, offset.after_own, against_other)
+  prove standard_given_back <= against_other and itemized_given_back <= against_other
   method =
     methods.choose(standard.tax, itemized.tax, force, standard_given_back, itemized_given_back)
   (tax, given_back) = match method {
@@ -127,7 +107,8 @@ pub fn prepare(tables: Tables, filing: Filing, force: Method? = none) -> Workshe
   proof losses.giving_back_keeps_takings(loss_lines, before, filing.income, tables.losses, filed)
 
   prove given_back.units
-    == others.units - unneeded.cents_needed(tables, filing, method, after_own, others.units)
+    == against_other.units
+      - unneeded.cents_needed(tables, filing, method, after_own, against_other.units)
   prove losses.cents_carried(loss_lines) == losses.cents_carried(before) + given_back.units
 
   prove if promises.amounts_fit(tables, filing) {
@@ -146,8 +127,8 @@ pub fn prepare(tables: Tables, filing: Filing, force: Method? = none) -> Workshe
     losses: loss_lines,
     income_after_losses,
     allowances: allowed.lines,
-    total_allowances,
-    expenses,
+    total_allowances: allowed.total,
+    expenses: itemized_deducted.expenses,
     standard,
     itemized,
     method,

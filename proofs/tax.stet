@@ -44,13 +44,13 @@ pub proof fn no_cent_counts_twice(tables: Tables, filing: Filing, smaller: Filin
   )
   losses.uncarried_parts_add_up(refiled, filed, sheet.losses, tables.losses)
   after_own = losses.left_after_own(filing.income, tables.losses, filed)
-  others = losses.cents_against_other(sheet.losses)
+  against_other = losses.cents_against_other(sheet.losses)
   kept = losses.cents_against_other(again.losses)
   prove losses.left_after_own(smaller.income, tables.losses, refiled) == after_own
-  prove kept == unneeded.cents_needed(tables, filing, sheet.method, after_own, others)
+  prove kept == unneeded.cents_needed(tables, filing, sheet.method, after_own, against_other)
   prove again.assessment(sheet.method).taxable.units
     == unneeded.cents_taxable_keeping(tables, filing, sheet.method, after_own, kept)
-  if kept < others {
+  if kept < against_other {
     // Something was given back, so nothing is taxable either way.
     prove sheet.assessment(sheet.method).taxable == 0
     prove again.assessment(sheet.method).taxable == 0

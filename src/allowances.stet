@@ -23,8 +23,13 @@ pub data AllowanceLine {
 // What goes toward lowering the taxable income.
 pub fn AllowanceLine.applied(self) -> Money { @allowed - (@unused else 0) }
 
-// A line for each allowance, and the income that those with `against` leave.
-pub data Allowed { lines: List<AllowanceLine>, left: Income }
+// The allowances at one income.
+pub data Allowed {
+  lines: List<AllowanceLine>,
+  total: Money,    // After withdrawal, used or not.
+  general: Money,  // The part of `total` that has no `against`.
+  left: Income,    // What those with `against` leave.
+}
 
 pub spec fn cents_left(allowance: Allowance, income: Int) -> Int {
   rule = allowance.withdrawal else return allowance.amount.units
@@ -120,41 +125,40 @@ pub spec fn is_within_kinds(lines: [AllowanceLine], income: Stack) -> Bool {
   }
 }
 
+// The totals are what the table gives at this income.
+pub spec fn has_totals_of(allowed: Allowed, table: [Allowance], income: Stack) -> Bool {
+  allowed.general.units == cents_left_against(table, none, income.cents())
+    and allowed.general.units <= table.sum(allowance => allowance.amount.units)
+    and every kind: Kind {
+      stack_of(allowed.left).of_kind(kind)
+        == max(income.of_kind(kind) - cents_left_against(table, kind, income.cents()), 0)
+    }
+}
+
 // `income` is what losses left. Each allowance is withdrawn by itself, against the whole of that.
 pub fn allow(allowances: Map<Text, Allowance>, income: Income) -> Allowed {
   spec whole = stack_of(income)
-  claim fails == (income.cents() > money.max_money.units)
+  spec allowed_in_all = allowances.values().sum(allowance => cents_left(allowance, income.cents()))
+  claim fails == (max(income.cents(), allowed_in_all) > money.max_money.units)
+  claim allowed_in_all <= allowances.values().sum(allowance => allowance.amount.units)
   claim if succeeds { is_allowed(result.lines, allowances, income.cents()) }
   claim if succeeds {
-    result.lines.sum(line => line.allowed.units)
-      <= allowances.values().sum(allowance => allowance.amount.units)
-  }
-
-  claim if succeeds {
-    result.lines.sum(line => line.allowed.units)
-      == allowances.values().sum(allowance => cents_left(allowance, income.cents()))
+    result.total.units == result.lines.sum(line => line.allowed.units) == allowed_in_all
+      and result.general.units == cents_general(result.lines)
   }
 
   claim if succeeds {
     is_used_in_order(result.lines, whole) and is_within_kinds(result.lines, whole)
   }
 
-  claim if succeeds { stack_of(result.left) == remaining(whole, result.lines) }
-
   claim if succeeds {
-    cents_applied(result.lines)
-      == cents_general(result.lines) + income.cents() - result.left.cents()
+    stack_of(result.left) == remaining(whole, result.lines)
+      and cents_applied(result.lines) == result.general.units + income.cents() - result.left.cents()
   }
 
-  claim if succeeds {
-    cents_general(result.lines) == cents_left_against(allowances.values(), none, income.cents())
-      and every kind: Kind {
-        cents_against(result.lines, kind)
-          == cents_left_against(allowances.values(), kind, income.cents())
-      }
-  }
+  claim if succeeds { has_totals_of(result, allowances.values(), whole) }
 
-  total = income.total()
+  total_income = income.total()
   var lines = List<AllowanceLine>(), left = income
   for name, allowance in allowances {
     invariant is_used_in_order(lines, whole)
@@ -164,7 +168,7 @@ pub fn allow(allowances: Map<Text, Allowance>, income: Income) -> Allowed {
       cents_applied_to(lines, kind) == whole.of_kind(kind) - stack_of(left).of_kind(kind)
     }
 
-    allowed = allowance.left_at(total)
+    allowed = allowance.left_at(total_income)
     var line = AllowanceLine { name, amount: allowance.amount, allowed, against: allowance.against }
     if allowance.against is some(kind) {
       line.unused = allowed - incomes.take_from(edit left, kind, allowed)
@@ -174,11 +178,12 @@ pub fn allow(allowances: Map<Text, Allowance>, income: Income) -> Allowed {
   }
 
   proof totals_follow_table(lines, allowances, income.cents())
-  Allowed { lines, left }
+  total = money.sum(lines.map(line => line.allowed))
+  Allowed { total, general: general_total(lines), left, lines }
 }
 
 // The total of the allowances that belong to no one kind of income.
-pub fn general_total(lines: [AllowanceLine]) -> Money {
+fn general_total(lines: [AllowanceLine]) -> Money {
   proved require lines.sum(line => line.allowed.units) <= money.max_money.units
 
   claim result.units == cents_general(lines) <= lines.sum(line => line.allowed.units)

@@ -44,5 +44,5 @@ test "allowances for one kind take it in the table's order, and take no other" {
 
   expect allowed.lines.map(line => line.unused) == [0, none, 79.99, 0, 1]
   expect allowed.left == Income { wages: 1_000, interest: 2 }
-  expect general_total(allowed.lines) == 500
+  expect (allowed.total, allowed.general) == (638, 500)
 }

@@ -4,10 +4,10 @@
 import ./allowances { Allowance, Withdrawal }
 import ./brackets { Bracket, Schedule }
 import ./credits { Credit, Credits }
+import ./deducting { Method }
 import ./incomes { Income, Kind }
 import ./itemizing { Deduction }
 import ./losses { Loss }
-import ./methods { Method }
 import ./money { Amount, Money, Percent, Rate }
 import ./stacking { Schedules }
 import ../tax { Filing, Tables }

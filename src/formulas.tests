@@ -5,10 +5,11 @@ import ./allowances { AllowanceLine }
 import ./brackets { Bracket, Slice }
 import ./cases { Case, Unit }
 import ./credits { CreditLine }
+import ./deducting { Method }
 import ./incomes { Kind }
 import ./itemizing { ExpenseLine }
 import ./losses { LossLine }
-import ./methods { Assessment, Method }
+import ./methods { Assessment }
 import ./money { Amount, Money, Percent }
 import ./settling { Settlement }
 import ./stacking { Layer }

@@ -1,10 +1,9 @@
 // Works out the tax under a deduction method, and chooses between the two methods.
 
+import ./deducting { Deducted, Method }
 import ./incomes { Income, Netted, Stack, stack_of }
 import ./money { Money }
 import ./stacking { Layer, Schedules }
-
-pub type Method = standard | itemized
 
 // The tax before credits, if this deduction is taken.
 pub data Assessment { deduction: Money, taxable: Money, layers: List<Layer>, tax: Money }
@@ -22,19 +21,13 @@ pub spec fn is_assessed(assessment: Assessment, taxable: Stack, schedules: Sched
     }
 }
 
-// `taxable` is what's left of `income` after `deduction` and the allowances.
-pub fn assess(
-  income: Netted,
-  deduction: Money,
-  taxable: Income,
-  schedules: Schedules,
-) -> Assessment {
+pub fn assess(income: Netted, deducted: Deducted, schedules: Schedules) -> Assessment {
   proved require income.before.covers(income.after)
 
-  claim fails == (taxable.cents() > money.max_money.units)
+  claim fails == (deducted.taxable.cents() > money.max_money.units)
   claim if succeeds {
-    result.deduction == deduction
-      and is_assessed(result, stack_of(taxable), schedules)
+    result.deduction == deducted.deduction
+      and is_assessed(result, stack_of(deducted.taxable), schedules)
       and result.tax <= result.taxable
   }
 
@@ -43,9 +36,9 @@ pub fn assess(
       and stacking.cents_of_losses(result.layers) == income.before.cents() - income.after.cents()
   }
 
-  total = taxable.total()
-  layers = stacking.stack(income, taxable, schedules)
-  Assessment { deduction, taxable: total, tax: stacking.tax_on(layers), layers }
+  taxable = deducted.taxable.total()
+  layers = stacking.stack(income, deducted.taxable, schedules)
+  Assessment { deduction: deducted.deduction, taxable, tax: stacking.tax_on(layers), layers }
 }
 
 // This compares taxes and not deductions. A larger deduction slides investment income down, and the

@@ -10,7 +10,8 @@ test "only what's left after losses, exemptions and deductions is taxed" {
   schedules = Schedules { ordinary: [Bracket { from: 0, percent: 10 }] }
   before = Income { wages: 900, gains: 100 }
   income = Netted { before, after: Income { ..before, gains: gains_after_losses } }
-  assessment = assess(income, 200, Income { wages: 650, gains: taxable_gains }, schedules)
+  taxable = Income { wages: 650, gains: taxable_gains }
+  assessment = assess(income, Deducted { expenses: [], deduction: 200, taxable }, schedules)
   expect (assessment.deduction, assessment.taxable, assessment.tax) == (200, total, tax)
 }
 

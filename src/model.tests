@@ -2,7 +2,7 @@
 // library's functions.
 
 import ./cases { Case, CaseAllowance, CasePercent, Steps }
-import ./methods { Method }
+import ./deducting { Method }
 import ../tax
 
 data Answer {

@@ -2,11 +2,12 @@
 
 import ./allowances
 import ./credits
+import ./deducting { Method }
 import ./incomes { Stack, stack_of }
 import ./inputs { Filing, Tables }
 import ./itemizing
 import ./losses
-import ./methods { Method }
+import ./methods
 import ./settling
 import ./stacking
 import ./unneeded
@@ -21,7 +22,7 @@ pub spec fn has_known_names(tables: Tables, filing: Filing) -> Bool {
   credits.can_carry_in(tables.credits, filing.carried_in)
     and losses.are_listed(tables.losses, filing.losses)
     and losses.are_listed(tables.losses, filing.losses_carried_in)
-    and every name, _ in filing.expenses { tables.itemized_deductions.has(name) }
+    and deducting.has_known_expenses(tables, filing)
 }
 
 // The limit is written out, so that lowering `max_money` can't lower what's promised.
@@ -151,8 +152,8 @@ pub spec fn carries_unneeded_losses(sheet: Worksheet, tables: Tables, filing: Fi
   // What's needed is judged by the same sum that gives the worksheet's taxable amounts.
   left = after_losses(sheet, tables, filing)
   is_judged_alike = sheet.standard.taxable.units
-      == unneeded.cents_taxable(tables, filing, :standard, left)
-    and sheet.itemized.taxable.units == unneeded.cents_taxable(tables, filing, :itemized, left)
+      == deducting.cents_taxable(tables, filing, :standard, left)
+    and sheet.itemized.taxable.units == deducting.cents_taxable(tables, filing, :itemized, left)
 
   // No cent of a loss vanishes or counts twice.
   available = tables.losses.sum(loss => losses.cents_available(loss, filed))

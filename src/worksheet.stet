@@ -3,9 +3,10 @@
 import json { Json }
 import ./allowances { AllowanceLine }
 import ./credits { CreditLine }
+import ./deducting { Method }
 import ./itemizing { ExpenseLine }
 import ./losses { LossLine }
-import ./methods { Assessment, Method }
+import ./methods { Assessment }
 import ./money { Money }
 import ./settling { Settlement }
 
