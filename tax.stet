@@ -76,61 +76,32 @@ pub fn prepare(tables: Tables, filing: Filing, force: Method? = none) -> Workshe
       and promises.settles_the_tax(result, tables, filing)
   }
 
-  spec filed = promises.filed_losses(filing)
-  spec refundable = promises.cents_refundable(tables)
   total_income = filing.income.total()
   offset = losses.set_against(filing.income, tables.losses, filing.losses, filing.losses_carried_in)
-  income_after_losses = offset.income.after.total()
-
   allowed = allowances.allow(tables.allowances, offset.income.after)
-  itemized_deducted = deducting.deduct(tables, filing, :itemized, offset.income.after, allowed)
-  standard_deducted = deducting.deduct(tables, filing, :standard, offset.income.after, allowed)
-  standard = methods.assess(offset.income, standard_deducted, tables.brackets)
-  itemized = methods.assess(offset.income, itemized_deducted, tables.brackets)
 
-  against_other = offset.after_own.total() - income_after_losses
-  spec after_own = losses.left_after_own(filing.income, tables.losses, filed)
-  standard_given_back =
-    unneeded.amount_to_give_back(tables, filing, :standard, offset.after_own, against_other)
-  itemized_given_back =
-    unneeded.amount_to_give_back(tables, filing, :itemized, offset.after_own, against_other)
-  prove standard_given_back <= against_other and itemized_given_back <= against_other
-  method =
-    methods.choose(standard.tax, itemized.tax, force, standard_given_back, itemized_given_back)
+  // Itemizing goes first, so that an unknown expense is refused before a deduction that's too
+  // large.
+  itemized = methods.try_method(tables, filing, :itemized, offset, allowed)
+  standard = methods.try_method(tables, filing, :standard, offset, allowed)
+  method = methods.choose(standard, itemized, force)
   (tax, given_back) = match method {
-    :standard => (standard.tax, standard_given_back)
-    :itemized => (itemized.tax, itemized_given_back)
+    :standard => (standard.assessment.tax, standard.given_back)
+    :itemized => (itemized.assessment.tax, itemized.given_back)
   }
 
-  spec before = offset.lines
   loss_lines = losses.give_back(offset.lines, given_back)
-  proof losses.giving_back_keeps_takings(loss_lines, before, filing.income, tables.losses, filed)
-
-  prove given_back.units
-    == against_other.units
-      - unneeded.cents_needed(tables, filing, method, after_own, against_other.units)
-  prove losses.cents_carried(loss_lines) == losses.cents_carried(before) + given_back.units
-
-  prove if promises.amounts_fit(tables, filing) {
-    filing.paid.units
-        + tables.credits.sum(credit => credits.cents_available(credit, filing.carried_in))
-      <= money.max_money.units
-  }
-
   credit_lines = credits.use_in_order(tables.credits, filing.carried_in, tax)
-  prove settling.cents_paid_out(credit_lines)
-    <= tables.credits.sum(credit => credits.cents_available(credit, filing.carried_in))
-  prove settling.cents_paid_out(credit_lines) <= refundable
   settlement = settling.settle(credit_lines, tax, filing.paid, loss_lines)
   Worksheet {
     total_income,
     losses: loss_lines,
-    income_after_losses,
+    income_after_losses: offset.income.after.total(),
     allowances: allowed.lines,
     total_allowances: allowed.total,
-    expenses: itemized_deducted.expenses,
-    standard,
-    itemized,
+    expenses: itemized.expenses,
+    standard: standard.assessment,
+    itemized: itemized.assessment,
     method,
     is_forced: force is not none,
     tax,

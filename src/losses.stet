@@ -101,6 +101,16 @@ pub spec fn left_after_own(income: Income, losses: [Loss], filed: Filed) -> Stac
   }
 }
 
+// The income falls by just what the lines say, and their second round comes off the bottom.
+pub spec fn has_incomes_of_lines(offset: Offset) -> Bool {
+  against_other = cents_against_other(offset.lines)
+  offset.income.before.covers(offset.after_own)
+    and offset.after_own.covers(offset.income.after)
+    and offset.after_own.cents() == offset.income.before.cents() - cents_against_own(offset.lines)
+    and offset.income.after.cents() == offset.after_own.cents() - against_other
+    and stack_of(offset.income.after) == stack_of(offset.after_own).lowered(against_other)
+}
+
 // Each loss gets what those after it leave of the total, up to what it took from other kinds.
 pub spec fn is_given_back(lines: [LossLine], total: Int) -> Bool {
   every at, line in lines {
@@ -155,19 +165,10 @@ pub fn set_against(
     is_set_against_other(result.lines, losses, income.cents() - cents_against_own(result.lines))
   }
 
-  // Each kind gave up what its own losses wanted, and then the rest came off the bottom.
-  claim if succeeds {
-    stack_of(result.after_own) == left_after_own(income, losses, filed)
-      and stack_of(result.income.after)
-        == stack_of(result.after_own).lowered(cents_against_other(result.lines))
-  }
-
   claim if succeeds {
     result.income.before == income
-      and income.covers(result.income.after)
-      and result.after_own.cents() == income.cents() - cents_against_own(result.lines)
-      and result.income.after.cents()
-        == result.after_own.cents() - cents_against_other(result.lines)
+      and stack_of(result.after_own) == left_after_own(income, losses, filed)
+      and has_incomes_of_lines(result)
   }
 
   claim if succeeds {
