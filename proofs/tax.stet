@@ -22,6 +22,20 @@ spec fn is_same_year(a: Filing, b: Filing) -> Bool {
   a.income == b.income and identical(a.expenses, b.expenses)
 }
 
+// What's taxable at a given income doesn't depend on the losses that were filed.
+proof fn same_year_is_taxed_alike(
+  tables: Tables,
+  a: Filing,
+  b: Filing,
+  method: Method,
+  income: incomes.Stack,
+) {
+  require is_same_year(a, b)
+
+  claim deducting.cents_taxable(tables, a, method, income)
+    == deducting.cents_taxable(tables, b, method, income)
+}
+
 // Had only the part of each loss that wasn't carried been filed, the tax would be the same.
 pub proof fn no_cent_counts_twice(tables: Tables, filing: Filing, smaller: Filing, force: Method?) {
   require prepare(tables, filing, force) succeeds, prepare(tables, smaller, force) succeeds
@@ -48,6 +62,7 @@ pub proof fn no_cent_counts_twice(tables: Tables, filing: Filing, smaller: Filin
   kept = losses.cents_against_other(again.losses)
   prove losses.left_after_own(smaller.income, tables.losses, refiled) == after_own
   prove kept == unneeded.cents_needed(tables, filing, sheet.method, after_own, against_other)
+  same_year_is_taxed_alike(tables, filing, smaller, sheet.method, after_own.lowered(kept))
   prove again.assessment(sheet.method).taxable.units
     == unneeded.cents_taxable_keeping(tables, filing, sheet.method, after_own, kept)
   if kept < against_other {
@@ -96,6 +111,7 @@ pub proof fn every_kept_cent_was_needed(
   after_own = losses.left_after_own(filing.income, tables.losses, filed)
   kept = losses.cents_against_other(again.losses)
   prove losses.left_after_own(smaller.income, tables.losses, refiled) == after_own
+  same_year_is_taxed_alike(tables, filing, smaller, sheet.method, after_own.lowered(kept))
   prove again.assessment(sheet.method).taxable.units
     == unneeded.cents_taxable_keeping(tables, filing, sheet.method, after_own, kept)
 }

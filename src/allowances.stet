@@ -140,7 +140,6 @@ pub fn allow(allowances: Map<Text, Allowance>, income: Income) -> Allowed {
   spec whole = stack_of(income)
   spec allowed_in_all = allowances.values().sum(allowance => cents_left(allowance, income.cents()))
   claim fails == (max(income.cents(), allowed_in_all) > money.max_money.units)
-  claim allowed_in_all <= allowances.values().sum(allowance => allowance.amount.units)
   claim if succeeds { is_allowed(result.lines, allowances, income.cents()) }
   claim if succeeds {
     result.total.units == result.lines.sum(line => line.allowed.units) == allowed_in_all
@@ -177,6 +176,7 @@ pub fn allow(allowances: Map<Text, Allowance>, income: Income) -> Allowed {
     lines.push(line)
   }
 
+  prove allowed_in_all <= allowances.values().sum(allowance => allowance.amount.units)
   proof totals_follow_table(lines, allowances, income.cents())
   total = money.sum(lines.map(line => line.allowed))
   Allowed { total, general: general_total(lines), left, lines }
@@ -198,6 +198,7 @@ proof fn totals_follow_table(
 ) {
   require is_allowed(lines, allowances, income)
 
+  claim cents_general(lines) == cents_left_against(allowances.values(), none, income)
   claim every kind: Kind {
     cents_against(lines, kind) == cents_left_against(allowances.values(), kind, income)
   }

@@ -53,6 +53,14 @@ pub spec fn cents_available(credit: Credit, carried_in: Map<Text, Money>) -> Int
 
 pub spec fn cents_used(lines: [CreditLine]) -> Int { lines.sum(line => line.used.units) }
 
+pub spec fn cents_paid_out(lines: [CreditLine]) -> Int {
+  lines.sum(line => if line.kind == :refundable { line.unused.units } else { 0 })
+}
+
+pub spec fn cents_refundable(credits: [Credit]) -> Int {
+  credits.sum(credit => if credit.kind == :refundable { credit.amount.units } else { 0 })
+}
+
 // Each credit has a line, and pays all that it can of the tax that those before it left.
 pub spec fn is_used_in_order(
   lines: [CreditLine],
@@ -79,6 +87,12 @@ pub fn use_in_order(
       and every credit in credits { cents_available(credit, carried_in) <= money.max_money.units })
   claim if succeeds { is_used_in_order(result, credits, carried_in, tax.units) }
   claim if succeeds { 0 <= cents_used(result) <= tax.units }
+
+  claim if succeeds {
+    cents_paid_out(result)
+      <= cents_refundable(credits)
+      <= credits.sum(credit => cents_available(credit, carried_in))
+  }
 
   // Nothing is left unused while there's tax to pay, and no credit jumps the queue.
   claim if succeeds {

@@ -75,9 +75,10 @@ pub fn deduct(
   proved require income.cents() <= money.max_money.units
   proved require allowances.has_totals_of(allowed, tables.allowances.values(), stack_of(income))
 
-  claim if deductions_fit(tables, filing) {
-    succeeds == (method == :standard or has_known_expenses(tables, filing))
-  }
+  spec is_known = method == :standard or has_known_expenses(tables, filing)
+  spec relief = cents_of_deduction(tables, filing, method, income.cents()) + allowed.general.units
+  claim succeeds == (is_known and relief <= money.max_money.units)
+  claim if deductions_fit(tables, filing) { succeeds == is_known }
 
   claim if succeeds {
     is_deduction(result.deduction, result.expenses, tables, filing, method, income.cents())

@@ -227,27 +227,10 @@ pub fn set_against(
   Offset { lines, income: Netted { before: income, after: left }, after_own }
 }
 
-pub spec fn differ_only_in_giving_back(a: [LossLine], b: [LossLine]) -> Bool {
+spec fn differ_only_in_giving_back(a: [LossLine], b: [LossLine]) -> Bool {
   a.size == b.size and every at, line in a {
     line == LossLine { ..b[at], given_back: line.given_back, carried: line.carried }
   }
-}
-
-pub proof fn giving_back_keeps_takings(
-  after: [LossLine],
-  before: [LossLine],
-  income: Income,
-  losses: [Loss],
-  filed: Filed,
-) {
-  require differ_only_in_giving_back(after, before)
-  require is_set_against_own(before, income, losses, filed)
-  require is_set_against_other(before, losses, income.cents() - cents_against_own(before))
-
-  claim cents_against_own(after) == cents_against_own(before)
-  claim cents_against_other(after) == cents_against_other(before)
-  claim is_set_against_own(after, income, losses, filed)
-  claim is_set_against_other(after, losses, income.cents() - cents_against_own(after))
 }
 
 // Each loss of `smaller` is what it took from its own kind in `lines`, and no more of the rest than
@@ -332,6 +315,12 @@ pub fn give_back(take lines: List<LossLine>, total: Money) -> List<LossLine> {
   proved require every line in lines { is_accounted_for(line) and line.given_back == 0 }
 
   claim differ_only_in_giving_back(result, old lines)
+  claim cents_against_own(result) == cents_against_own(old lines)
+  claim cents_against_other(result) == cents_against_other(old lines)
+  claim every at in 0..result.size {
+    cents_against_other(result[..at]) == cents_against_other((old lines)[..at])
+  }
+
   claim is_given_back(result, total.units)
   claim every line in result { is_accounted_for(line) }
   claim cents_carried(result)

@@ -8,6 +8,7 @@ import ./inputs { Filing, Tables }
 import ./itemizing
 import ./losses
 import ./methods
+import ./money
 import ./settling
 import ./stacking
 import ./unneeded
@@ -27,6 +28,13 @@ pub spec fn has_known_names(tables: Tables, filing: Filing) -> Bool {
 
 // The limit is written out, so that lowering `max_money` can't lower what's promised.
 pub spec fn amounts_fit(tables: Tables, filing: Filing) -> Bool {
+  claim if result { deducting.deductions_fit(tables, filing) }
+  claim if result {
+    filing.paid.units
+        + tables.credits.sum(credit => credits.cents_available(credit, filing.carried_in))
+      <= money.max_money.units
+  }
+
   cents = filing.income.cents()
     + filing.paid.units
     + tables.standard_deduction.units
@@ -168,10 +176,6 @@ pub spec fn carries_unneeded_losses(sheet: Worksheet, tables: Tables, filing: Fi
   follows_the_rule and is_judged_alike and adds_up and is_only_if_untaxed
 }
 
-pub spec fn cents_refundable(tables: Tables) -> Int {
-  tables.credits.sum(credit => if credit.kind == :refundable { credit.amount.units } else { 0 })
-}
-
 pub spec fn settles_the_tax(sheet: Worksheet, tables: Tables, filing: Filing) -> Bool {
   settled = sheet.settlement
 
@@ -184,7 +188,8 @@ pub spec fn settles_the_tax(sheet: Worksheet, tables: Tables, filing: Filing) ->
 
   // No credit that isn't refundable adds a cent to a refund. Nobody owes more than they made, or
   // both owes and gets a refund.
-  is_within_bounds = settled.refund.units <= filing.paid.units + cents_refundable(tables)
+  is_within_bounds = settled.refund.units
+      <= filing.paid.units + credits.cents_refundable(tables.credits)
     and settled.owed.units <= filing.income.cents()
     and (settled.owed == 0 or settled.refund == 0)
 

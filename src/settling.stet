@@ -14,19 +14,15 @@ pub data Settlement {
   loss_carry_forward: Map<Text, Money> = Map(),  // This is next year's `losses_carried_in`.
 }
 
-pub spec fn cents_paid_out(lines: [CreditLine]) -> Int {
-  lines.sum(line => if line.kind == :refundable { line.unused.units } else { 0 })
-}
-
 // What the filer still has to pay, which is negative for a refund.
 pub spec fn balance(lines: [CreditLine], tax: Int, paid: Int) -> Int {
-  tax - credits.cents_used(lines) - cents_paid_out(lines) - paid
+  tax - credits.cents_used(lines) - credits.cents_paid_out(lines) - paid
 }
 
 // Each figure follows from the tax, the credits' lines and what was paid.
 pub spec fn is_settled(settlement: Settlement, lines: [CreditLine], tax: Int, paid: Int) -> Bool {
   settlement.tax_after_credits.units == tax - credits.cents_used(lines)
-    and settlement.credits_paid_out.units == cents_paid_out(lines)
+    and settlement.credits_paid_out.units == credits.cents_paid_out(lines)
     and settlement.paid.units == paid
     and settlement.owed.units == max(balance(lines, tax, paid), 0)
     and settlement.refund.units == max(-balance(lines, tax, paid), 0)
@@ -55,7 +51,7 @@ pub fn settle(lines: [CreditLine], tax: Money, paid: Money, loss_lines: [LossLin
     every i in 0..j { loss_lines[i].name != loss_lines[j].name }
   }
 
-  claim fails == (cents_paid_out(lines) + paid.units > money.max_money.units)
+  claim fails == (credits.cents_paid_out(lines) + paid.units > money.max_money.units)
   claim if succeeds { is_settled(result, lines, tax.units, paid.units) }
   claim if succeeds { is_carried(result.carry_forward, lines) }
   claim if succeeds { losses.is_carried(result.loss_carry_forward, loss_lines) }
@@ -98,7 +94,7 @@ pub proof fn less_tax_is_no_worse(
   require credits.is_used_in_order(high, listed, carried_in, high_tax)
 
   claim low_tax - credits.cents_used(low) <= high_tax - credits.cents_used(high)
-  claim cents_paid_out(low) >= cents_paid_out(high)
+  claim credits.cents_paid_out(low) >= credits.cents_paid_out(high)
 
   if listed.size > 0 {
     last = listed.size - 1
