@@ -1,7 +1,8 @@
-// Tells whether a table lists a name twice.
+// Finds a name that a table lists twice.
 
-pub fn are_distinct(names: [Text]) -> Bool {
-  claim result == every j in 0..names.size {
+// The position of the first name that repeats an earlier one.
+pub fn find_repeat(names: [Text]) -> Size? {
+  claim (result is none) == every j in 0..names.size {
     every i in 0..j { names[i] != names[j] }
   }
 
@@ -11,9 +12,17 @@ pub fn are_distinct(names: [Text]) -> Bool {
       seen.has(name) == any i in 0..at { names[i] == name }
     }
 
-    if seen.has(listed) { return false }
+    if seen.has(listed) { return at }
     seen.add(listed)
   }
 
-  true
+  none
+}
+
+pub fn are_distinct(names: [Text]) -> Bool {
+  claim result == every j in 0..names.size {
+    every i in 0..j { names[i] != names[j] }
+  }
+
+  find_repeat(names) is none
 }
