@@ -158,8 +158,10 @@ pub fn allow(allowances: Map<Text, Allowance>, income: Income) -> Allowed {
   claim if succeeds { has_totals_of(result, allowances.values(), whole) }
 
   total_income = income.total()
-  var lines = List<AllowanceLine>(), left = income
+  var lines = List<AllowanceLine>(), left = income, total: Money = 0, general: Money = 0
   for name, allowance in allowances {
+    invariant total.units == lines.sum(line => line.allowed.units)
+    invariant general.units == cents_general(lines) <= total.units
     invariant is_used_in_order(lines, whole)
     invariant stack_of(left) == remaining(whole, lines)
     invariant cents_applied(lines) == cents_general(lines) + income.cents() - left.cents()
@@ -168,9 +170,12 @@ pub fn allow(allowances: Map<Text, Allowance>, income: Income) -> Allowed {
     }
 
     allowed = allowance.left_at(total_income)
+    total = money.add(total, allowed)
     var line = AllowanceLine { name, amount: allowance.amount, allowed, against: allowance.against }
     if allowance.against is some(kind) {
       line.unused = allowed - incomes.take_from(edit left, kind, allowed)
+    } else {
+      general += allowed
     }
 
     lines.push(line)
@@ -178,17 +183,7 @@ pub fn allow(allowances: Map<Text, Allowance>, income: Income) -> Allowed {
 
   prove allowed_in_all <= allowances.values().sum(allowance => allowance.amount.units)
   proof totals_follow_table(lines, allowances, income.cents())
-  total = money.sum(lines.map(line => line.allowed))
-  Allowed { total, general: general_total(lines), left, lines }
-}
-
-// The total of the allowances that belong to no one kind of income.
-fn general_total(lines: [AllowanceLine]) -> Money {
-  proved require lines.sum(line => line.allowed.units) <= money.max_money.units
-
-  claim result.units == cents_general(lines) <= lines.sum(line => line.allowed.units)
-
-  lines.sum(line => if line.against is none { line.allowed } else { 0 })
+  Allowed { lines, total, general, left }
 }
 
 proof fn totals_follow_table(
