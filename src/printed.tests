@@ -4,10 +4,18 @@
 import ./cases { Case, Unit }
 import ./money { Amount, Money, Rate }
 import ../report
-import ../tax { Worksheet }
+import ../tax { Assessment, Worksheet }
 
-// `note` is a word among the figures, such as "chosen".
-data Line { label: Text, figures: List<Amount>, rate: Rate? = none, note: Text = "" }
+// `figures` go by the headings of their columns. `note` is a word among them, such as "chosen".
+data Line { label: Text, figures: Map<Text, Amount>, rate: Rate? = none, note: Text = "" }
+
+fn line_of(label: Str, figures: [(Text, Amount)], note: Str = "") -> Line {
+  Line { label, figures: Map.of(figures, pair => pair), note }
+}
+
+fn Line.under(self, heading: Str) -> Amount {
+  @figures.get(heading) else panic("{@label} has no figure under {heading}")
+}
 
 // The lines under each heading. A heading's cells are joined by "|".
 type Page = Map<Text, List<Line>>
@@ -27,21 +35,37 @@ const carried = "Carry into next year|Amount"
 const carried_credits = "Credits to carry into next year|Amount"
 const carried_losses = "Losses to carry into next year|Amount"
 
+// Reading the page.
+
+// `end` is the number of characters up to the cell's right edge.
+data Cell { text: Text, end: Int }
+
 // Columns are at least two spaces apart.
-fn cells(line: Str) -> List<Text> {
-  line.split_text("  ").filter(cell => not cell.is_blank()).map(cell => "{cell.trim()}")
+fn cells(line: Str) -> List<Cell> {
+  var found = List<Cell>(), start = 0
+  for piece in line.split_text("  ") {
+    if not piece.is_blank() {
+      found.push(Cell { text: piece.trim(), end: start + piece.trim_end().char_count() })
+    }
+
+    start += piece.char_count() + 2
+  }
+
+  found
 }
 
-fn read_line(text: Str) -> Line {
+// A figure belongs to the heading whose right edge it shares.
+fn read_line(text: Str, headings: [Cell]) -> Line {
   found = cells(text)
-  var line = Line { label: found[0], figures: [] }
+  var line = line_of(found[0].text, [])
   for cell in found[1..] {
-    if cell.strip_suffix("%") is some(number) {
+    if cell.text.strip_suffix("%") is some(number) {
       line.rate = Rate.read(number)
-    } else if Amount.read(cell.replace(",", "")) is some(figure) {
-      line.figures.push(figure)
+    } else if Amount.read(cell.text.replace(",", "")) is some(figure) {
+      heading = headings.first_where(it => it.end == cell.end) else panic("{figure} has no heading")
+      line.figures[heading.text] = figure
     } else {
-      line.note += cell
+      line.note += cell.text
     }
   }
 
@@ -51,70 +75,110 @@ fn read_line(text: Str) -> Line {
 fn read_page(text: Str) -> List<(Text, List<Line>)> {
   text.split_text("\n\n").map(section => {
     lines = section.lines()
-    (cells(lines[0]).join("|"), lines[1..].map(line => read_line(line)))
+    headings = cells(lines[0])
+    (headings.map(cell => cell.text).join("|"), lines[1..].map(line => read_line(line, headings)))
   })
 }
 
-fn expected_page(sheet: Worksheet) -> List<(Text, List<Line>)> {
-  used = if sheet.method == :standard { sheet.standard } else { sheet.itemized }
-  settled = sheet.settlement
-  has_losses = not sheet.losses.is_empty()
-  has_kinds = sheet.allowances.any(line => line.against is not none)
+// What the page should say.
 
-  var income_lines = used.layers.filter(layer => layer.income != 0).map(layer => {
-    income_line(
-      layer.kind.name,
-      layer.income,
-      if has_losses { some(layer.losses) } else { none },
-      layer.to - layer.from,
-    )
+fn single(label: Str, figure: Amount) -> Line { line_of(label, [("Amount", figure)]) }
+
+fn method_used(sheet: Worksheet) -> Assessment {
+  if sheet.method == :standard { sheet.standard } else { sheet.itemized }
+}
+
+fn has_kinds(sheet: Worksheet) -> Bool { sheet.allowances.any(line => line.against is not none) }
+
+fn income_line(
+  sheet: Worksheet,
+  label: Str,
+  amount: Amount,
+  lost: Amount,
+  taxable: Amount,
+) -> Line {
+  var line =
+    line_of(label, [("Amount", amount), ("Deducted", amount - taxable), ("Taxable", taxable)])
+  if not sheet.losses.is_empty() {
+    line.figures["Losses"] = lost
+    line.figures["After losses"] = amount - lost
+    line.figures["Deducted"] = amount - lost - taxable
+  }
+
+  line
+}
+
+fn income_lines(sheet: Worksheet) -> List<Line> {
+  used = method_used(sheet)
+  kinds = used.layers.filter(layer => layer.income != 0).map(layer => {
+    income_line(sheet, layer.kind.name, layer.income, layer.losses, layer.to - layer.from)
   })
 
-  lost = if has_losses { some(sheet.total_income - sheet.income_after_losses) } else { none }
-  income_lines.push(income_line("total", sheet.total_income, lost, used.taxable))
+  lost = sheet.total_income - sheet.income_after_losses
+  kinds + [income_line(sheet, "total", sheet.total_income, lost, used.taxable)]
+}
 
-  loss_lines = sheet.losses.map(line => {
-    figures: List<Amount> = [
-      line.available,
-      line.against_own,
-      line.against_other,
-      line.given_back,
-      line.carried,
-    ]
-    Line { label: line.name, figures }
-  })
+fn loss_lines(sheet: Worksheet) -> List<Line> {
+  sheet.losses.map(line => line_of(line.name, [
+    ("Available", line.available),
+    ("Against own", line.against_own),
+    ("Against other", line.against_other),
+    ("Given back", line.given_back),
+    ("Carried", line.carried),
+  ]))
+}
 
-  allowance_lines = sheet.allowances.map(line => {
-    figures: List<Amount> = [line.amount, line.amount - line.allowed, line.allowed]
-    match (line.against, line.unused) {
-      (some(kind), some(unused)) => Line {
-        label: line.name,
-        figures: figures + [unused, line.allowed - unused],
-        note: kind.name,
-      }
-      _ if has_kinds => Line { label: line.name, figures: figures + [line.allowed], note: "any" }
-      else => Line { label: line.name, figures }
+fn allowance_lines(sheet: Worksheet) -> List<Line> {
+  sheet.allowances.map(line => {
+    var shown = line_of(line.name, [
+      ("Full", line.amount),
+      ("Withdrawn", line.amount - line.allowed),
+      ("Allowed", line.allowed),
+    ])
+
+    if line.unused is some(unused) { shown.figures["Unused"] = unused }
+    if has_kinds(sheet) {
+      shown.note = line.against?.name else "any"
+      shown.figures["Applied"] = line.allowed - (line.unused else 0)
     }
+
+    shown
   })
+}
 
-  expense_lines =
-    sheet.expenses.map(line => Line { label: line.name, figures: [line.spent, line.allowed] })
+fn expense_lines(sheet: Worksheet) -> List<Line> {
+  sheet.expenses.map(line => line_of(line.name, [("Spent", line.spent), ("Allowed", line.allowed)]))
+}
 
+fn method_lines(sheet: Worksheet) -> List<Line> {
   applied = sheet.total_allowances - sheet.allowances.filter_map(line => line.unused).sum()
   mark = if sheet.is_forced { "forced" } else { "chosen" }
-  method_lines = [("standard", sheet.standard), ("itemized", sheet.itemized)].map(
-    ((label, tried)) => {
-      figures: List<Amount> = [tried.deduction, applied, tried.taxable, tried.tax]
-      Line { label, figures, note: if label == sheet.method.name { mark } else { "" } }
-    }
-  )
+  [("standard", sheet.standard), ("itemized", sheet.itemized)].map(((label, tried)) => {
+    figures: List<(Text, Amount)> = [
+      ("Deduction", tried.deduction),
+      (if has_kinds(sheet) { "Allowances applied" } else { "Allowances" }, applied),
+      ("Taxable", tried.taxable),
+      ("Tax", tried.tax),
+    ]
+    line_of(label, figures, note: if label == sheet.method.name { mark } else { "" })
+  })
+}
 
-  bracket_lines = used.layers.flat_map(layer => layer.slices.map(slice => {
-    figures: List<Amount> = [slice.from, slice.to, slice.to - slice.from, slice.tax]
-    Line { label: layer.kind.name, figures, rate: slice.percent }
+fn bracket_lines(sheet: Worksheet) -> List<Line> {
+  method_used(sheet).layers.flat_map(layer => layer.slices.map(slice => {
+    line = line_of(layer.kind.name, [
+      ("From", slice.from),
+      ("To", slice.to),
+      ("Amount", slice.to - slice.from),
+      ("Tax", slice.tax),
+    ])
+
+    Line { ..line, rate: slice.percent }
   }))
+}
 
-  credit_lines = sheet.credits.map(line => {
+fn credit_lines(sheet: Worksheet) -> List<Line> {
+  sheet.credits.map(line => {
     note = match line.kind {
       _ if line.unused == 0 => ""
       :refundable => "paid out"
@@ -122,10 +186,18 @@ fn expected_page(sheet: Worksheet) -> List<(Text, List<Line>)> {
       :expiring => "expired"
     }
 
-    Line { label: line.name, figures: [line.available, line.used, line.unused], note }
+    figures: List<(Text, Amount)> = [
+      ("Available", line.available),
+      ("Used", line.used),
+      ("Unused", line.unused),
+    ]
+    line_of(line.name, figures, note)
   })
+}
 
-  outcome_lines: List<Line> = [
+fn outcome_lines(sheet: Worksheet) -> List<Line> {
+  settled = sheet.settlement
+  [
     single("tax", sheet.tax),
     single("credits used", sheet.credits.sum(line => line.used)),
     single("credits paid out", settled.credits_paid_out),
@@ -136,16 +208,20 @@ fn expected_page(sheet: Worksheet) -> List<(Text, List<Line>)> {
       single("refund", settled.refund)
     },
   ]
+}
 
+fn expected_page(sheet: Worksheet) -> List<(Text, List<Line>)> {
+  settled = sheet.settlement
+  has_losses = not sheet.losses.is_empty()
   sections: List<(Text, List<Line>)> = [
-    (if has_losses { income_with_losses } else { income }, income_lines),
-    (losses, loss_lines),
-    (if has_kinds { allowances_with_kinds } else { allowances }, allowance_lines),
-    (expenses, expense_lines),
-    (if has_kinds { methods_with_kinds } else { methods }, method_lines),
-    (brackets, bracket_lines),
-    (credits, credit_lines),
-    (outcome, outcome_lines),
+    (if has_losses { income_with_losses } else { income }, income_lines(sheet)),
+    (losses, loss_lines(sheet)),
+    (if has_kinds(sheet) { allowances_with_kinds } else { allowances }, allowance_lines(sheet)),
+    (expenses, expense_lines(sheet)),
+    (if has_kinds(sheet) { methods_with_kinds } else { methods }, method_lines(sheet)),
+    (brackets, bracket_lines(sheet)),
+    (credits, credit_lines(sheet)),
+    (outcome, outcome_lines(sheet)),
     (
       if has_losses { carried_credits } else { carried },
       settled.carry_forward.map((name, amount) => single(name, amount)),
@@ -155,13 +231,6 @@ fn expected_page(sheet: Worksheet) -> List<(Text, List<Line>)> {
   sections.filter(((_, lines)) => not lines.is_empty())
 }
 
-fn income_line(label: Str, amount: Amount, losses_taken: Amount?, taxable: Amount) -> Line {
-  lost = losses_taken else return Line { label, figures: [amount, amount - taxable, taxable] }
-  Line { label, figures: [amount, lost, amount - lost, amount - lost - taxable, taxable] }
-}
-
-fn single(label: Str, figure: Amount) -> Line { Line { label, figures: [figure] } }
-
 test "the printed figures are the worksheet's" (case: Case, unit: Unit) {
   for size in cases.sizes(unit) {
     (tables, filing) = cases.inputs(case, size)
@@ -170,13 +239,21 @@ test "the printed figures are the worksheet's" (case: Case, unit: Unit) {
   }
 }
 
+// Adding up the page.
+
 fn lines_under(page: Page, heading: Str) -> List<Line> { page.get(heading) else [] }
 
-fn column_total(lines: [Line], column: Int) -> Amount { lines.sum(line => line.figures[column]) }
+fn column_total(lines: [Line], heading: Str) -> Amount { lines.sum(line => line.under(heading)) }
 
 fn line_named(lines: [Line], label: Str) -> Line {
   lines.first_where(line => line.label == label) else panic("no line is labeled {label}")
 }
+
+fn income_on(page: Page) -> List<Line> {
+  page.get(income_with_losses) else lines_under(page, income)
+}
+
+fn kinds_on(page: Page) -> List<Line> { income_on(page).filter(line => line.label != "total") }
 
 fn allowances_on(page: Page) -> List<Line> {
   page.get(allowances_with_kinds) else lines_under(page, allowances)
@@ -186,9 +263,6 @@ fn methods_on(page: Page) -> List<Line> {
   lines_under(page, if page.has(allowances_with_kinds) { methods_with_kinds } else { methods })
 }
 
-// An allowance's last figure is what's applied, with or without the columns about kinds.
-fn total_applied(lines: [Line]) -> Amount { lines.sum(line => line.figures[line.figures.size - 1]) }
-
 // The line of the method that's marked as chosen or forced.
 fn marked_method(page: Page) -> Line {
   marked = methods_on(page).filter(line => line.note != "")
@@ -196,77 +270,91 @@ fn marked_method(page: Page) -> Line {
   marked[0]
 }
 
-// The income's last three columns: what losses leave, what's deducted and what's taxable.
-fn income_to_tax(page: Page) -> List<Line> {
-  lines = page.get(income_with_losses) else return lines_under(page, income)
-  lines.map(line => Line { ..line, figures: copy line.figures[2..] })
+// The next three read a column that's only on some pages, or else the one that stands for it.
+fn after_losses(kind: Line) -> Amount { kind.figures.get("After losses") else kind.under("Amount") }
+
+fn total_applied(lines: [Line]) -> Amount {
+  lines.sum(line => line.figures.get("Applied") else line.under("Allowed"))
+}
+
+fn allowances_of(method: Line) -> Amount {
+  method.figures.get("Allowances applied") else method.under("Allowances")
 }
 
 fn expect_losses_add_up(page: Page) {
   listed = lines_under(page, losses)
   for line in listed {
-    [available, own, other, given_back, left] = line.figures else panic("a loss has five figures")
-    expect available - own - other + given_back == left
+    taken = line.under("Against own") + line.under("Against other")
+    expect line.under("Available") - taken + line.under("Given back") == line.under("Carried")
   }
 
+  carrying = listed.filter(line => line.under("Carried") > 0)
   expect lines_under(page, carried_losses)
-    == listed.filter(line => line.figures[4] > 0).map(line => single(line.label, line.figures[4]))
+    == carrying.map(line => single(line.label, line.under("Carried")))
 
   expect page.has(income_with_losses) == page.has(losses)
   lines = page.get(income_with_losses) else return
+  for line in lines {
+    expect line.under("Amount") == line.under("Losses") + line.under("After losses")
+  }
+
   total = line_named(lines, "total")
-  kinds = lines.filter(line => line.label != "total")
-  for column in 0..2 { expect column_total(kinds, column) == total.figures[column] }
-  for line in lines { expect line.figures[0] == line.figures[1] + line.figures[2] }
-  expect total.figures[1] == column_total(listed, 1) + column_total(listed, 2)
+  against_other = column_total(listed, "Against other")
+  expect total.under("Losses") == column_total(listed, "Against own") + against_other
 
   method = marked_method(page)
-  given_back = column_total(listed, 3)
-  excess = max(method.figures[1] - total.figures[2] + method.figures[0], 0)
-  if method.figures[2] > 0 { expect given_back == 0 }
+  given_back = column_total(listed, "Given back")
+  excess = max(allowances_of(method) - total.under("After losses") + method.under("Deduction"), 0)
+  if method.under("Taxable") > 0 { expect given_back == 0 }
 
   // The page has no rates of withdrawal and no floors, so with those it only gives a bound.
   if allowances_on(page).is_empty() and (method.label == "standard" or not page.has(expenses)) {
-    expect given_back == min(excess, column_total(listed, 2))
+    expect given_back == min(excess, against_other)
   } else {
-    unused = column_total(allowances_on(page), 2) - total_applied(allowances_on(page))
-    expect given_back <= min(excess + unused, column_total(listed, 2))
+    unused = column_total(allowances_on(page), "Allowed") - total_applied(allowances_on(page))
+    expect given_back <= min(excess + unused, against_other)
   }
 }
 
 fn expect_income_adds_up(page: Page) {
-  total = line_named(income_to_tax(page), "total")
-  kinds = income_to_tax(page).filter(line => line.label != "total")
-  for column in 0..3 { expect column_total(kinds, column) == total.figures[column] }
-
-  for line in income_to_tax(page) + allowances_on(page) + lines_under(page, credits) {
-    expect line.figures[0] == line.figures[1] + line.figures[2]
+  total = line_named(income_on(page), "total")
+  for heading, figure in total.figures { expect column_total(kinds_on(page), heading) == figure }
+  for line in income_on(page) {
+    expect after_losses(line) == line.under("Deducted") + line.under("Taxable")
   }
 
   tried = methods_on(page)
-  expect line_named(tried, "itemized").figures[0] == column_total(lines_under(page, expenses), 1)
+  expect line_named(tried, "itemized").under("Deduction")
+    == column_total(lines_under(page, expenses), "Allowed")
   for line in tried {
-    expect line.figures[1] == total_applied(allowances_on(page))
-    expect line.figures[2] == max(total.figures[0] - line.figures[0] - line.figures[1], 0)
+    expect allowances_of(line) == total_applied(allowances_on(page))
+    expect line.under("Taxable")
+      == max(after_losses(total) - line.under("Deduction") - allowances_of(line), 0)
   }
 
-  expect marked_method(page).figures[2] == total.figures[2]
+  expect marked_method(page).under("Taxable") == total.under("Taxable")
 }
 
-// Each kind's "Deducted" is what its own allowances took, and then its share of the rest.
 fn expect_allowances_add_up(page: Page) {
-  listed = lines_under(page, allowances_with_kinds)
-  for line in listed { expect line.figures[2] == line.figures[3..].sum() }
+  for line in allowances_on(page) {
+    expect line.under("Full") == line.under("Withdrawn") + line.under("Allowed")
+  }
 
+  listed = lines_under(page, allowances_with_kinds)
+  for line in listed {
+    expect line.under("Allowed") == (line.figures.get("Unused") else 0) + line.under("Applied")
+  }
+
+  // Each kind's "Deducted" is what its own allowances took, and then its share of the rest.
   method = marked_method(page)
   own_in_all = total_applied(listed.filter(line => line.note != "any"))
-  var rest = method.figures[1] - own_in_all + method.figures[0]
-  for kind in income_to_tax(page).filter(line => line.label != "total") {
+  var rest = allowances_of(method) - own_in_all + method.under("Deduction")
+  for kind in kinds_on(page) {
     own = total_applied(listed.filter(line => line.note == kind.label))
-    expect own <= kind.figures[0]
+    expect own <= after_losses(kind)
 
-    share = min(rest, kind.figures[0] - own)
-    expect kind.figures[1] == own + share
+    share = min(rest, after_losses(kind) - own)
+    expect kind.under("Deducted") == own + share
     rest -= share
   }
 }
@@ -275,36 +363,44 @@ fn expect_brackets_add_up(page: Page) {
   slices = lines_under(page, brackets)
   var reached: Amount = 0
   for line in slices {
-    expect line.figures[0] == reached
-    reached += line.figures[2]
-    expect line.figures[1] == reached
+    expect line.under("From") == reached
+    reached += line.under("Amount")
+    expect line.under("To") == reached
 
     rate = line.rate else panic("a bracket's line has no rate")
-    expect line.figures[2].mul_div(rate.units, 1_000_000, :half_up) == line.figures[3]
+    expect line.under("Amount").mul_div(rate.units, 1_000_000, :half_up) == line.under("Tax")
   }
 
-  for kind in income_to_tax(page) {
+  for kind in income_on(page) {
     own = slices.filter(line => kind.label == "total" or line.label == kind.label)
-    expect column_total(own, 2) == kind.figures[2]
+    expect column_total(own, "Amount") == kind.under("Taxable")
   }
 
-  expect column_total(slices, 3) == marked_method(page).figures[3]
+  expect column_total(slices, "Tax") == marked_method(page).under("Tax")
 }
 
 fn expect_outcome_adds_up(page: Page) {
-  [due, used, paid_out, paid, last] =
-    lines_under(page, outcome) else panic("a result has five lines")
   listed = lines_under(page, credits)
-  expect due.figures[0] == marked_method(page).figures[3]
-  expect used.figures[0] == column_total(listed, 1)
-  expect paid_out.figures[0] == column_total(listed.filter(line => line.note == "paid out"), 2)
+  for line in listed {
+    expect line.under("Available") == line.under("Used") + line.under("Unused")
+  }
 
-  balance = due.figures[0] - used.figures[0] - paid_out.figures[0] - paid.figures[0]
-  expect last == single(if balance < 0 { "refund" } else { "owed" }, balance.abs())
+  lines = lines_under(page, outcome)
+  due = line_named(lines, "tax").under("Amount")
+  used = line_named(lines, "credits used").under("Amount")
+  paid_out = line_named(lines, "credits paid out").under("Amount")
+  paid = line_named(lines, "already paid").under("Amount")
+  expect lines.size == 5
+  expect due == marked_method(page).under("Tax")
+  expect used == column_total(listed, "Used")
+  expect paid_out == column_total(listed.filter(line => line.note == "paid out"), "Unused")
+
+  balance = due - used - paid_out - paid
+  expect lines.last() == single(if balance < 0 { "refund" } else { "owed" }, balance.abs())
   expect lines_under(page, if page.has(losses) { carried_credits } else { carried })
     == listed
       .filter(line => line.note == "carried")
-      .map(line => single(line.label, line.figures[2]))
+      .map(line => single(line.label, line.under("Unused")))
 }
 
 test "the printed figures add up" (case: Case, unit: Unit) {
