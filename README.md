@@ -1,26 +1,86 @@
 # Personal Income Tax Worksheet
 
-A Stet library, with a small command, that works out a year's income tax from your own tables and shows where it comes from. It sets losses against income, withdraws allowances as income rises, tries both the standard and the itemized deduction, stacks investment income above wages, and uses credits in order. You get what's owed or refunded, and the credits and losses to carry into next year.
+This program works out a year's income tax, and shows where each part of it comes from. It's for people who are preparing a return. It knows no country's rules, so you give it your own tables of brackets, deductions, allowances and credits, along with your income and expenses. It tells you what you owe or get back, and which credits and losses to carry into next year.
 
-## The command
+It's a library written in Stet, with a small command. The figures in all the examples are made up.
+
+## A first return
+
+You write two JSON files. The *tables* hold the year's rules, as [example/first/tables.json](example/first/tables.json) does:
+
+```
+{
+  "brackets": {
+    "ordinary": [{"from": 0, "percent": 10}, {"from": 40000, "percent": 20}],
+    "gains": [{"from": 0, "percent": 0}, {"from": 50000, "percent": 15}]
+  },
+  "standard_deduction": 10000,
+  "itemized_deductions": {"charity": {}},
+  "credits": [{"name": "solar", "kind": "nonrefundable", "amount": 500}]
+}
+```
+
+The *filing* holds your facts. In [example/first/filing.json](example/first/filing.json), 5,200 of tax has already been paid:
+
+```
+{
+  "income": {"wages": 55000, "gains": 8000},
+  "expenses": {"charity": 2000},
+  "paid": 5200
+}
+```
+
+From this folder, build the command and run it on the two files:
 
     stet build src/income-tax/main.stet -o tmp/income-tax
-    tmp/income-tax example/tables.json example/filing.json
-    tmp/income-tax example/tables.json example/filing.json --force standard
-    tmp/income-tax example/tables.json example/filing.json --json
+    tmp/income-tax example/first/tables.json example/first/filing.json
 
-The first prints [example/worksheet.txt](example/worksheet.txt), and the last [example/worksheet.json](example/worksheet.json). `--force` takes `standard` or `itemized`. The command exits with 1 if the tables or the filing are refused, and with 2 for a wrong option, `--force` given twice, a file that can't be read or output that can't be written, as on a full disk or a closed pipe.
+It prints this worksheet:
 
-A refusal is one line. If it's for one expense, allowance, loss or carried-in credit, or for an expense's rule, it has that entry's name, as in `filing.json: "expenses.medical": can't be negative`.
+```
+Income      Amount   Deducted    Taxable
+  wages  55,000.00  10,000.00  45,000.00
+  gains   8,000.00       0.00   8,000.00
+  total  63,000.00  10,000.00  53,000.00
 
-Amounts have at most two decimal places, and can't be negative, so a loss is given as a positive amount. The point is always a decimal point, and zeros at the end don't count as places: **`72.000` is read as 72**, even in quotes, and not as 72 thousand. Percentages are from 0 to 100, with at most four places. The example's figures are made up.
+Expenses      Spent   Allowed
+  charity  2,000.00  2,000.00
 
-**The tables** ([example](example/tables.json)) need only `brackets.ordinary`.
+Method      Deduction  Allowances    Taxable       Tax
+  standard  10,000.00        0.00  53,000.00  5,450.00  chosen
+  itemized   2,000.00        0.00  61,000.00  7,800.00
+
+Brackets       From         To     Amount  Rate       Tax
+  wages        0.00  40,000.00  40,000.00   10%  4,000.00
+  wages   40,000.00  45,000.00   5,000.00   20%  1,000.00
+  gains   45,000.00  50,000.00   5,000.00    0%      0.00
+  gains   50,000.00  53,000.00   3,000.00   15%    450.00
+
+Credits  Available    Used  Unused
+  solar     500.00  500.00    0.00
+
+Result                Amount
+  tax               5,450.00
+  credits used        500.00
+  credits paid out      0.00
+  already paid      5,200.00
+  refund              250.00
+```
+
+The program tried both deduction methods, and chose the standard one because it gives less tax. The deduction came off the wages, and the gains were stacked on top of what was left, so 3,000 of them reached the 15% bracket. The credit and the tax already paid come to 250 more than the tax, and that's the refund.
+
+Add `--json` to get the worksheet as JSON. Add `--force standard` or `--force itemized` to choose the method yourself. A fuller example, [example/tables.json](example/tables.json) with [example/filing.json](example/filing.json), prints [this worksheet](example/worksheet.txt) and [this JSON](example/worksheet.json).
+
+The rest of this page covers [the two files](#the-two-files), [losses](#losses), [allowances for one kind of income](#an-allowance-for-one-kind-of-income), [refusals](#refusals-and-exit-codes), [the library](#the-library), and [what's proved and what's only tested](#whats-proved).
+
+## The two files
+
+**The tables** need only `brackets.ordinary`.
 
 | Field | What it holds |
 |-|-|
 | `brackets` | The `ordinary` schedule, and any separate ones for `interest`, `dividends` and `gains`. Each is a rising list of `{from, percent}` that starts from 0. |
-| `standard_deduction` | An amount. |
+| `standard_deduction` | The amount that's deducted if you don't itemize. |
 | `itemized_deductions` | A rule for each kind of expense. Only the part above `floor_percent` of the income after losses counts, and then only up to `cap`. Both are optional. |
 | `allowances` | Each has an `amount`. With a `withdrawal`, it shrinks by `percent` of the income after losses that's `above` a threshold. They apply under both methods. With `against`, which names a kind of income, one comes off [that kind alone](#an-allowance-for-one-kind-of-income). |
 | `credits` | A list of `{name, kind, amount}`, in the order of use. The unused part of a `refundable` credit is paid out, that of a `nonrefundable` one is carried forward, and that of an `expiring` one is lost. |
@@ -30,7 +90,7 @@ Amounts have at most two decimal places, and can't be negative, so a loss is giv
 
 **Last year's tables, if you reuse them, grant each credit's `amount` again,** on top of what's carried in. To use only what's carried in, list the credit with an `amount` of 0.
 
-**The filing** ([example](example/filing.json)) needs only `income`.
+**The filing** needs only `income`.
 
 | Field | What it holds |
 |-|-|
@@ -41,7 +101,13 @@ Amounts have at most two decimal places, and can't be negative, so a loss is giv
 | `losses` | This year's losses, by the names in the tables' `losses`. |
 | `losses_carried_in` | Last year's `settlement.loss_carry_forward`, as `--json` prints it. A loss's two amounts are added, and share its limit. |
 
+Amounts have at most two decimal places, and can't be negative, so a loss is given as a positive amount. An amount may be in quotes, as in `"5.25"`. Percentages are from 0 to 100, with at most four places.
+
+**A point is always a decimal point, so `72.000` is read as 72,** even in quotes, and not as 72 thousand. Zeros at the end don't count as places, so it isn't refused.
+
 ## Losses
+
+A loss lowers your income before anything else is deducted. The program takes five steps:
 
 1. In the table's order, each loss takes all that it can from its own kind.
 2. Then, in the same order, the rest of each takes up to its limit from the remaining income, from the bottom of the stack up.
@@ -60,6 +126,8 @@ Say that wages are 20,000, and an allowance of 20,000 is withdrawn at 50% above 
 In JSON, `total_income` and each layer's `income` are before losses. `income_after_losses` is what's left, and a layer's `losses` is what they took from that kind. The worksheet's `losses` has a line for each in the tables, whose `available` less `against_own` and `against_other`, plus `given_back`, is its `carried`.
 
 ### Two years running
+
+These two returns carry a loss from one year into the next:
 
     tmp/income-tax example/losses/tables.json example/losses/year1.json
     tmp/income-tax example/losses/tables.json example/losses/year2.json
@@ -80,12 +148,12 @@ All 3,500 comes off the gains, the tax is 5,525, and nothing is carried ([worksh
 
 ## An allowance for one kind of income
 
-An allowance's `against` may be `wages`, `other`, `interest`, `dividends` or `gains`, and any other name is refused.
+An allowance with `against` comes off one kind of income alone. That may be `wages`, `other`, `interest`, `dividends` or `gains`, and any other name is refused.
 
 1. It's withdrawn as any allowance is, by the income after losses of every kind. It doesn't change that income, or the floors of expenses.
 2. What's allowed comes off what losses left of its kind. Several for one kind go in the table's order.
 3. The part that its kind has no income for is unused, and expires.
-4. The method's deduction and the other allowances then come off the bottom of what remains. The stack has no gaps, so the kinds above slide down.
+4. The method's deduction and the other allowances then come off the bottom of what remains, and aren't moved to where they'd save the most. The stack has no gaps, so the kinds above slide down.
 
 [These tables](example/allowances/tables.json) have a standard deduction of 10,000, and:
 
@@ -105,6 +173,12 @@ With wages of 70,000 and gains of 8,000, `exempt` comes off the gains, and `savi
 So 78,000, less the deduction and the 3,000 that's applied, leaves 65,000 taxable, and the tax is 8,750 ([worksheet](example/allowances/worksheet.txt)). The last three columns are printed only if some allowance has `against`. One without it is then shown as against `any`, and all that's allowed of it is applied.
 
 In JSON, `allowed` and `total_allowances` are the amounts after withdrawal, used or not. Only the line of an allowance with `against` also has `against` and `unused`. A layer's `income` and `losses` don't reflect allowances.
+
+## Refusals and exit codes
+
+If the tables or the filing have a mistake, the command prints one line about it and exits with 1. If the mistake is in one expense, allowance, loss or carried-in credit, or in an expense's rule, the line has that entry's name, as in `filing.json: "expenses.medical": can't be negative`.
+
+It exits with 2 for a wrong option, `--force` given twice, a file that can't be read, or output that can't be written, as on a full disk or a closed pipe.
 
 ## The library
 
@@ -133,10 +207,10 @@ Pass `force: :standard` or `force: :itemized` to choose the method. `prepare` fa
 
 ## What's proved
 
-These hold for every worksheet that `prepare` returns, whatever the tables and the filing.
+The compiler proves that the rules below hold for every worksheet that `prepare` returns, whatever the tables and the filing. They're stated in [src/promises.stet](src/promises.stet) and [proofs/tax.stet](proofs/tax.stet), or beside the code that they're about. `stet prove` checks them.
 
 **The method**
-- A forced method is used, and is marked as forced. Otherwise you get the one with less tax before credits. In a tie, you get the one that carries more loss, and then the standard deduction.
+- A forced method is used, and is marked as forced. Otherwise you get the one with less tax before credits, even if credits would cover either tax. In a tie, you get the one that carries more loss, and then the standard deduction.
 - Forcing a method never leaves you owing less, getting more back or carrying more loss in all.
 
 **Losses**
@@ -165,15 +239,17 @@ These hold for every worksheet that `prepare` returns, whatever the tables and t
 
 It's also proved that `prepare` never panics. So long as all the amounts together fit in about 92 quadrillion, it refuses only an unknown loss or expense, or a carried-in credit that's unknown or refundable.
 
-**Checked at run time:** the ranges of amounts and percentages, the order of brackets, and that no two credits, and no two losses, have the same name. A file that breaks one is refused. In code, building such a value panics, so use `Money.of`, `Schedule.of` and the like for values from outside.
+Some rules about the inputs are checked when the program runs. These are the ranges of amounts and percentages, the order of brackets, and that no two credits, and no two losses, have the same name. A file that breaks one is refused. In code, building such a value panics, so use `Money.of`, `Schedule.of` and the like for values from outside.
 
-**Only tested:** the proofs start at the `Tables` and `Filing` that `prepare` is given, and stop at the `Worksheet` that it returns. So they don't cover these:
+## What's only tested
 
-- The printed worksheet. Tests read it back on random inputs, to see that its figures are right and add up, and that the "Against", "Unused" and "Applied" columns appear only if an allowance has `against`. Its spacing and commas are compared only on examples.
-- Reading and writing JSON. That includes refusing an `against` that's no kind of income, giving one year's `carry_forward` and `loss_carry_forward` to the next year, and reading a worksheet that was saved before there were losses.
-- The options, the exit codes, and which reason and which name a refusal gives.
-- That another project can add the library, and use its types.
+The proofs start at the `Tables` and `Filing` that `prepare` is given, and stop at the `Worksheet` that it returns. So they leave out what comes before and after:
+
+- The printed worksheet is only tested. Tests read it back on random inputs, to see that its figures are right and add up, and that the "Against", "Unused" and "Applied" columns appear only if an allowance has `against`. Its spacing and commas are compared only on examples.
+- Reading and writing JSON is only tested. That includes refusing an `against` that's no kind of income, giving one year's `carry_forward` and `loss_carry_forward` to the next year, and reading a worksheet that was saved before there were losses.
+- The options, the exit codes, and the reason and name that a refusal gives are only tested.
+- It's only tested that another project can add the library, and use its types.
 
 That allowances never grow as your income *before* losses rises is only tested too.
 
-The tests also compare `prepare` with two models, on percentages of up to four places. One handles a cent at a time, and the other writes out every field of the worksheet, for amounts up to 90 quadrillion. A script runs the built program on tables with 100,000 rows each.
+The tests also compare `prepare` with two models, on percentages of up to four places. One handles a cent at a time, and the other writes out every field of the worksheet, for amounts up to 90 quadrillion. A script runs the built program on tables with 100,000 rows each. `stet test --scripts` runs them all.

@@ -6,6 +6,10 @@ import ../cases { Case, Unit }
 import ../credits { Credit, CreditLine }
 import ../money
 
+const readme: Str = embed "../../README.md"
+const readme_tables: Str = embed "../../example/first/tables.json"
+const readme_filing: Str = embed "../../example/first/filing.json"
+
 const example_tables: Str = embed "../../example/tables.json"
 const example_filing: Str = embed "../../example/filing.json"
 const example_worksheet: Str = embed "../../example/worksheet.txt"
@@ -44,6 +48,16 @@ fn worksheet(options: Str = "") -> Worksheet {
 fn without_spaces(text: Str) -> Text { text.words().list().join("") }
 
 // What's printed.
+
+test "the README's first return runs as shown" with scenarios {
+  with_files(readme_tables, readme_filing, () => {
+    ran = run_command("tables filing")
+    expect (ran.exit_code, ran.stderr) == (0, "")
+    for shown in [readme_tables, readme_filing, ran.stdout[..]] {
+      expect readme.contains("```\n{shown}```\n")
+    }
+  })
+}
 
 test "the example's worksheet" with scenarios {
   with_files(example_tables, example_filing, () => {
